@@ -1,0 +1,23 @@
+// Depots and their duties. All times are in minutes.
+
+pub const minutes_per_day = 24 * 60
+pub const days_per_week = 7
+pub const minutes_per_week = days_per_week * minutes_per_day
+
+pub type Day = mon | tue | wed | thu | fri | sat | sun
+
+pub type Name = Text
+  where not it.is_blank(), "can't be blank",
+    not it.chars.any(c => c.is_unsafe_to_print()), "can't have a control character"
+
+// Both times count from the midnight that begins the duty's day, so a duty that ends the next
+// morning has a sign-off past 1440.
+pub type SignOn = Int where 0 <= it < minutes_per_day
+pub type SignOff = Int where 0 <= it <= 2 * minutes_per_day
+
+pub type Rest = Int where 0 <= it <= minutes_per_week
+
+pub data Duty { name: Name, day: Day, sign_on: SignOn, sign_off: SignOff }
+  where sign_on < sign_off, "sign_off has to be after sign_on"
+
+pub data Depot { name: Name, crews: Size, min_rest: Rest, duties: List<Duty> = [] }
