@@ -1,0 +1,68 @@
+// Proposes loans of whole crews. A depot is known here only by its position, and by its balance:
+// the crews that it has, less those that it needs.
+
+pub type Balance = Int where -(1 << 56) <= it <= (1 << 56)
+pub data Loan { lender: Size, borrower: Size, crews: Size }
+
+pub spec fn lent(loans: [Loan], depot: Int) -> Int {
+  loans.sum(loan => if loan.lender == depot { loan.crews } else { 0 })
+}
+
+pub spec fn borrowed(loans: [Loan], depot: Int) -> Int {
+  loans.sum(loan => if loan.borrower == depot { loan.crews } else { 0 })
+}
+
+spec fn balance_after(balances: [Balance], loans: [Loan], depot: Int) -> Int {
+  (balances.get(depot) else 0) - lent(loans, depot) + borrowed(loans, depot)
+}
+
+// The depot that's shortest borrows from the one with most to spare, until either kind runs out.
+// A tie goes to the depot that's listed first.
+pub fn propose(balances: [Balance]) -> List<Loan> {
+  // Every loan is of at least one crew, from a depot with some to spare to one that's short.
+  claim every loan in result {
+    loan.lender < balances.size
+      and loan.borrower < balances.size
+      and loan.crews >= 1
+      and balances[loan.lender] > 0
+      and balances[loan.borrower] < 0
+  }
+
+  // No depot lends more than it can spare, or borrows more than it lacks.
+  claim every depot, balance in balances {
+    lent(result, depot) <= max(balance, 0) and borrowed(result, depot) <= max(-balance, 0)
+  }
+
+  // No depot is left short while another has a crew to spare.
+  claim (every depot in 0..balances.size { balance_after(balances, result, depot) >= 0 })
+    or (every depot in 0..balances.size { balance_after(balances, result, depot) <= 0 })
+
+  var loans = List<Loan>(), left = copy balances
+  loop {
+    invariant left.size == balances.size
+    invariant every loan in loans {
+      loan.lender < balances.size
+        and loan.borrower < balances.size
+        and loan.crews >= 1
+        and balances[loan.lender] > 0
+        and balances[loan.borrower] < 0
+    }
+
+    invariant every depot, balance in balances {
+      min(balance, 0) <= left[depot] <= max(balance, 0)
+        and lent(loans, depot) == max(balance - left[depot], 0)
+        and borrowed(loans, depot) == max(left[depot] - balance, 0)
+    }
+
+    lender = left.find_max_by(balance => balance) else break
+    borrower = left.find_min_by(balance => balance) else break
+    if left[lender] <= 0 or left[borrower] >= 0 { break }
+
+    crews = min(left[lender], -left[borrower])
+    loans.push(Loan { lender, borrower, crews })
+    left[lender] -= crews
+    left[borrower] += crews
+  }
+
+  loans
+}
