@@ -1,0 +1,58 @@
+const two_depots = "depot,crews,min_rest\nAshford,3,720\nDover,0,660\n"
+
+fn read_both(depots_text: Str, duties_text: Str) -> List<Depot> {
+  var all_depots = parse_depots(depots_text)
+  add_duties(edit all_depots, duties_text)
+  all_depots
+}
+
+fn depots_problem(rows: Str) -> Text {
+  _ = parse_depots("depot,crews,min_rest\n{rows}") catch e { return e.message }
+  "accepted"
+}
+
+fn duties_problem(rows: Str) -> Text {
+  _ = read_both(two_depots, "duty,depot,day,sign_on,sign_off\n{rows}") catch e { return e.message }
+  "accepted"
+}
+
+test "each duty goes to its depot" {
+  duties = "duty,depot,day,sign_on,sign_off\nN1,Dover,sun,1320,1800\n"
+  night = Duty { name: "N1", day: :sun, sign_on: 1320, sign_off: 1800 }
+  expect read_both(two_depots, duties) == [
+    Depot { name: "Ashford", crews: 3, min_rest: 720 },
+    Depot { name: "Dover", crews: 0, min_rest: 660, duties: [night] },
+  ]
+}
+
+test "a spreadsheet's export is read, whatever its columns' order, case and spacing" {
+  duties =
+    "\u{feff}Day, Duty,Note,Depot,sign_off,sign_on\r\nmon, \u{c9}1 ,\"a, b\",DOVER ,840, 360\r\n"
+  expect read_both(two_depots, duties)[1].duties
+    == [Duty { name: "\u{c9}1", day: :mon, sign_on: 360, sign_off: 840 }]
+}
+
+test "a file with no header is refused" {
+  expect read_both(two_depots, "") fails InvalidInput { message: "there's no column named duty" }
+}
+
+test depots_problem {
+  "A,1,10080"        => "accepted"
+  "A,1,720\na,2,720" => "depot a is listed twice, on line 3"
+  "A,-1,720"         => "crews: must be at least 0, and not too large, on line 2"
+  "A,1,10081"        => "min_rest: must be 0 to 10080, on line 2"
+  " ,1,720"          => "depot: can't be blank, on line 2"
+  "A\tB,1,720"       => "depot: can't have a control character, on line 2"
+  "A,1"              => "a row has a different number of cells than the header, on line 2"
+}
+
+test duties_problem {
+  "D1,Dover,mon,0,2880\nD1,Dover,tue,1439,1440" => "accepted"
+  "D1,Dover,mon,0,60\nd1,Ashford,mon,90,120"    => "duty d1 is listed twice on mon, on line 3"
+  "D1,Deal,mon,0,60"                            => "depot Deal isn't in the depots file, on line 2"
+  "D1,Dover,mon,1320,360"                       => "sign_off has to be after sign_on (add 1440 for the next day), on line 2"
+  "D1,Dover,mon,60,60"                          => "sign_off has to be after sign_on (add 1440 for the next day), on line 2"
+  "D1,Dover,mon,1440,1500"                      => "sign_on: must be 0 to 1439, on line 2"
+  "D1,Dover,mon,0,2881"                         => "sign_off: must be 0 to 2880, on line 2"
+  "D1,Dover,moon,0,60"                          => "day: must be one of the allowed values (mon, tue, wed, thu, fri, sat, sun), on line 2"
+}
