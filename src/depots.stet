@@ -1,4 +1,5 @@
 // Depots and their duties. All times are in minutes.
+import json { Json }
 
 pub const minutes_per_day = 24 * 60
 pub const days_per_week = 7
@@ -21,3 +22,5 @@ pub data Duty { name: Name, day: Day, sign_on: SignOn, sign_off: SignOff }
   where sign_on < sign_off, "sign_off has to be after sign_on"
 
 pub data Depot { name: Name, crews: Size, min_rest: Rest, duties: List<Duty> = [] }
+
+pub Depot is Json

@@ -1,0 +1,24 @@
+// What a builder reads and prints. It's given one Depot as JSON, and answers with the link's rows.
+// JSON marks its own end, so an answer that was cut short can't pass for a whole one.
+import json { Json }
+import ./builder
+import ./depots { Depot, days_per_week }
+import ./links { Slot }
+
+type Row = List<Slot> where it.size == days_per_week, "has to have seven days"
+data Answer { rows: List<Row> }
+
+Answer is Json
+
+pub fn encode_request(depot: Depot) -> Text { json.encode(depot) }
+
+// The whole of the built-in builder's work.
+pub fn answer(request: [u8]) -> Text {
+  slots = builder.build(json.decode<Depot>(request))
+  rows = slots.chunks(days_per_week).map(row => Row(copy row))
+  json.encode(Answer { rows })
+}
+
+pub fn decode_answer(output: [u8]) -> List<Slot> {
+  json.decode<Answer>(output).rows.flat_map(row => copy row)
+}
