@@ -11,7 +11,7 @@ pub type Link { pub readonly depot: Depot, pub readonly slots: List<Slot> }
 
 pub table Fault | message: Text {
   partial_row   | "a row doesn't have seven days"
-  unknown_duty  | "it has a duty that isn't the depot's"
+  unknown_duty  | "a duty isn't the depot's"
   wrong_day     | "a duty is on the wrong day"
   repeated_duty | "a duty appears twice"
   missing_duty  | "a duty is left out"
