@@ -19,6 +19,10 @@ pub fn answer(request: [u8]) -> Text {
   json.encode(Answer { rows })
 }
 
+// A builder that prints in a loop would use up the memory long before its time limit, and take the
+// other depots with it. A duty needs at most a few rows, so this is far more than any link takes.
+pub fn max_answer_bytes(depot: Depot) -> Int { (1 << 20) + 1024 * depot.duties.size }
+
 pub fn decode_answer(output: [u8]) -> List<Slot> {
   json.decode<Answer>(output).rows.flat_map(row => copy row)
 }
