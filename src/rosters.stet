@@ -1,0 +1,36 @@
+// Merges the depots' outcomes into one roster, with the loans between them.
+import ./loans { Balance, Loan, borrowed, lent }
+import ./outcomes { Outcome }
+
+// A loan names each depot by its position in `outcomes`.
+pub type Roster { pub readonly outcomes: List<Outcome>, pub readonly loans: List<Loan> }
+  claim every loan in @loans {
+    loan.lender < @outcomes.size and loan.borrower < @outcomes.size
+  }
+  claim every position, outcome in @outcomes {
+    is_safe(outcome, lent(@loans, position), borrowed(@loans, position))
+  }
+
+// A lender keeps a crew for each row of its own link, and a failed depot has no part in any loan.
+spec fn is_safe(outcome: Outcome, crews_lent: Int, crews_borrowed: Int) -> Bool {
+  match outcome {
+    :built(link) => crews_lent == 0 or (link.depot.crews - crews_lent) * 7 >= link.slots.size
+    :failed(_, _) => crews_lent == 0 and crews_borrowed == 0
+  }
+}
+
+pub fn Roster.merge(all_outcomes: [Outcome]) -> Roster {
+  claim result.outcomes == all_outcomes
+
+  Roster { outcomes: all_outcomes, loans: loans.propose(all_outcomes.map(balance)) }
+}
+
+pub fn Roster.has_failures(self) -> Bool { @outcomes.any(outcome => outcome is :failed(_, _)) }
+
+// Nobody knows what a failed depot needs, so it neither lends nor borrows.
+fn balance(outcome: Outcome) -> Balance {
+  match outcome {
+    :built(link) => link.depot.crews - link.row_count()
+    :failed(_, _) => 0
+  }
+}
