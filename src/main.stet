@@ -1,27 +1,91 @@
 // The command line, the files and the exit codes.
 import cli
+import exec
 import io
 import system
+import ./depots { Depot }
+import ./input
 import ./protocol
+import ./report
+import ./rosters { Roster }
+import ./runner
 
 // Builds each depot's cyclic roster link, and proposes loans of crews between depots.
-type Command =
-  | link  // build one depot's link, from JSON on standard input
+type Action =
+  | plan(Plan)  // build every depot's link, write the roster and print a summary
+  | link        // build one depot's link, from JSON on standard input (plan runs this)
 
-Command is cli.Cli
+data Plan {
+  depots: cli.File,  // a CSV file with the columns depot, crews and min_rest
+  duties: cli.File,  // a CSV file with the columns duty, depot, day, sign_on and sign_off
+  out: cli.File,  // where to write the roster, as CSV
+  time_limit: TimeLimit = 60s,  // how long each builder may take
+  builder: cli.Setting?,  // a program to run in place of the built-in builder
+}
 
-table Exit    | code: u8 {
-  done        | 0
-  bad_input   | 2
-  output_lost | 3
+type TimeLimit = Duration where it > 0s, "has to be more than 0s"
+
+Action is cli.Cli
+Plan is cli.Cli { builder as "--builder PROGRAM" }
+
+table Exit       | code: u8 {
+  done           | 0
+  builder_failed | 1
+  bad_input      | 2
+  output_lost    | 3
 }
 
 data Failure { exit: Exit, message: Text }
 
-fn link() {
-  request = io.read_stdin() catch e { fail Failure { exit: :bad_input, message: "{e}" } }
-  answer = protocol.answer(request) catch e { fail Failure { exit: :bad_input, message: "{e}" } }
+// The roster isn't saved until the builders have been run to their end, and there's no other way to
+// write it. Starting a child counts as using files, since its streams could be files.
+claim before io.save(_, _, _) { runner.build_links returned _ }
+claim never uses files except [files.read, io.save, exec.start]
+
+fn plan(options: Plan) -> Exit {
+  all_depots = read_depots(options.depots, options.duties)
+  refuse_overwriting(options.depots, options.out)
+  refuse_overwriting(options.duties, options.out)
+
+  builder: Command = if options.builder is some(program) {
+    "{program.setting()}"
+  } else {
+    "/proc/self/exe link"
+  }
+
+  roster = Roster.merge(runner.build_links(all_depots, builder, options.time_limit))
+  io.save(options.out.path(), report.roster_csv(roster)) catch e {
+    fail Failure { exit: :output_lost, message: "couldn't save the roster: {e}" }
+  }
+
+  print(report.summary(roster))
+  if roster.has_failures() { :builder_failed } else { :done }
+}
+
+fn read_depots(depots_file: cli.File, duties_file: cli.File) -> List<Depot> {
+  depots_text = io.read_text(depots_file.path()) catch e { fail bad_input("{e}") }
+  duties_text = io.read_text(duties_file.path()) catch e { fail bad_input("{e}") }
+  var all_depots = input.parse_depots(depots_text) catch e {
+    fail bad_input("{depots_file.text()}: {e.message}")
+  }
+
+  input.add_duties(edit all_depots, duties_text) catch e {
+    fail bad_input("{duties_file.text()}: {e.message}")
+  }
+
+  all_depots
+}
+
+fn refuse_overwriting(source: cli.File, out: cli.File) {
+  is_same = io.is_same_file(source.path(), out.path()) catch e { fail bad_input("{e}") }
+  if is_same { fail bad_input("--out would overwrite {source.text()}") }
+}
+
+fn link() -> Exit {
+  request = io.read_stdin() catch e { fail bad_input("{e}") }
+  answer = protocol.answer(request) catch e { fail bad_input("{e}") }
   print("{answer}\n")
+  :done
 }
 
 fn print(text: Str) {
@@ -30,13 +94,20 @@ fn print(text: Str) {
   }
 }
 
-fn main() -> u8 {
-  command = cli.read<Command>("roster") catch e { return cli.report(e) }
-  match command {
+fn bad_input(message: Str) -> Failure { Failure { exit: :bad_input, message } }
+
+fn run(action: Action) -> Exit {
+  match action {
+    :plan(options) => plan(options)
     :link => link()
-  } catch failure {
+  }
+}
+
+fn main() -> u8 {
+  action = cli.read<Action>("roster") catch e { return cli.report(e) }
+  exit = run(action) catch failure {
     return io.report(failure.exit.code, "roster: {system.unquoted_line(failure.message)}")
   }
 
-  Exit.done.code
+  exit.code
 }
