@@ -54,12 +54,19 @@ fn plan(options: Plan) -> Exit {
   }
 
   roster = Roster.merge(runner.build_links(all_depots, builder, options.time_limit))
+
+  // This comes before the save, so that no depot goes missing unnamed if the summary is lost.
+  failed = roster.failed_depots()
+  if not failed.is_empty() {
+    io.print_error("roster: the builder failed for {failed.join(", ")}")
+  }
+
   io.save(options.out.path(), report.roster_csv(roster)) catch e {
     fail Failure { exit: :output_lost, message: "couldn't save the roster: {e}" }
   }
 
   print(report.summary(roster))
-  if roster.has_failures() { :builder_failed } else { :done }
+  if failed.is_empty() { :done } else { :builder_failed }
 }
 
 fn read_depots(depots_file: cli.File, duties_file: cli.File) -> List<Depot> {

@@ -1,6 +1,9 @@
 // These tests run the real main on a simulated machine.
 import exec { Script }
-import server/scenarios { CommandResult, read_file, run_command, write_file }
+import server/scenarios {
+  CommandResult, check_all_or_nothing, check_concurrent, read_file, run_command, start_command,
+  wait, write_file,
+}
 
 const depots_csv = "depot,crews,min_rest\nAshford,3,720\nDover,1,720\n"
 
@@ -13,7 +16,8 @@ const duties_csv = """
 
 const plan_command = "plan --depots depots.csv --duties duties.csv --out roster.csv"
 
-const ashford_rows = "depot,row,mon,tue,wed,thu,fri,sat,sun\nAshford,1,A1,,,,,,\n"
+const header = "depot,row,mon,tue,wed,thu,fri,sat,sun\n"
+const ashford_rows = "Ashford,1,A1,,,,,,\n"
 const dover_rows = "Dover,1,D1,,,,,,D2\nDover,2,,,,,,,\n"
 
 // A builder that has no script is this same program.
@@ -38,7 +42,7 @@ test "plan runs a builder for each depot, writes the roster and proposes loans" 
     """
   with_tool(() => {
     expect run_command(plan_command) == CommandResult { stdout: summary }
-    expect read_file("roster.csv") == ashford_rows + dover_rows
+    expect read_file("roster.csv") == header + ashford_rows + dover_rows
   })
 }
 
@@ -51,7 +55,8 @@ test "a depot whose builder crashes is named, and left out of the roster and the
     result = run_command(plan_command)
     expect result.exit_code == 1 and not result.stdout.contains("Proposed loans")
     expect result.stdout.ends_with("  Ashford: its builder exited with code 101\n")
-    expect read_file("roster.csv") == "depot,row,mon,tue,wed,thu,fri,sat,sun\n" + dover_rows
+    expect result.stderr == "roster: the builder failed for Ashford\n"
+    expect read_file("roster.csv") == header + dover_rows
   })
 }
 
@@ -62,7 +67,7 @@ test "--builder chooses the program, and --time-limit how long it gets" with sce
     expect run_command("{plan_command} --builder slow --time-limit 3s").stdout
       .contains("Ashford: its builder ran past the time limit")
     _ = run_command("{plan_command} --builder slow --time-limit 5s")
-    expect read_file("roster.csv") == ashford_rows
+    expect read_file("roster.csv") == header + ashford_rows
   })
 }
 
@@ -102,4 +107,86 @@ test "link answers one depot's request" with scenarios {
     cut_short = run_command("link", input: request.first_bytes(60))
     expect cut_short.exit_code == 2 and cut_short.stdout == ""
   })
+}
+
+test "the roster is written only after every builder has exited" with scenarios {
+  with_tool(() => {
+    // Either one may be the last to end, by itself or at the time limit.
+    for _ in 0..2 {
+      duration = each(1s, 30s, 1h)
+      Exec.register_once("/proc/self/exe", Script { steps: [:read_to_end, :sleep(duration)] })
+    }
+
+    _ = run_command(plan_command)
+    expect Disk.draft.calls.size == 1 and read_file("roster.csv") != "last week's"
+    expect before Disk.draft(_, _, _, _) {
+      Exec.has_ended.calls.count(call => call.result == true) == 2
+    }
+  })
+}
+
+test "a run that's interrupted leaves the old roster alone" with scenarios {
+  with_tool(() => {
+    Exec.register_once("/proc/self/exe", Script { steps: [:sleep(1h)] })
+    planner = start_command(plan_command)
+    wait(10s)
+    planner.signal(each(:int, :term, :kill))
+    expect planner.wait_for_exit(1m) != 0
+    expect read_file("roster.csv") == "last week's"
+  })
+}
+
+// With no depots there's no builder to kill, so there's only one new roster. The next test has
+// them.
+test "a kill, a power cut or a failing disk leaves the old roster or the new one" with scenarios {
+  with_tool(() => {
+    write_file("depots.csv", "depot,crews,min_rest\n")
+    write_file("duties.csv", "duty,depot,day,sign_on,sign_off\n")
+    check_all_or_nothing(plan_command)
+  })
+}
+
+// A fault may lose either stream.
+fn is_named_as_failed(result: CommandResult, depot: Str) -> Bool {
+  result.stderr.contains(depot) or result.stdout.contains("{depot}: its builder")
+}
+
+fn expect_linked_or_named(result: CommandResult) {
+  var expected: Text = header
+  if not is_named_as_failed(result, "Ashford") { expected += ashford_rows }
+  if not is_named_as_failed(result, "Dover") { expected += dover_rows }
+
+  saved = read_file("roster.csv")
+  if result.exit_code is 0 | 1 {
+    expect saved == expected
+    expect (result.exit_code == 0) == (saved == header + ashford_rows + dover_rows)
+  } else if saved != "last week's" and Stderr.write returned :failed(_) {
+    // Both the summary and standard error were lost, so there was no way to name a depot.
+    whole_links: [Str] = ["", ashford_rows, dover_rows, ashford_rows + dover_rows]
+    expect whole_links.any(rows => saved == header + rows)
+  } else {
+    // The command itself failed or was stopped, before or after its save.
+    expect saved == "last week's" or saved == expected
+  }
+}
+
+test "whatever fails, a depot's whole link is in the roster or its failure is named"
+    with scenarios {
+  with_tool(() => expect_linked_or_named(simulate(() => run_command(plan_command))))
+}
+
+const lost_answer = "error(Stdout.write_unbuffered, 1, failed(other))"
+
+test "a failed depot is named even if the summary is lost" with scenarios {
+  faults = "{lost_answer}, error(Stdout.write_unbuffered, 3, failed(other))"
+  with_tool(() => {
+    result = simulate(replay: faults, () => run_command(plan_command))
+    expect result.exit_code == 3 and result.stderr.contains("the builder failed for Dover")
+    expect_linked_or_named(result)
+  })
+}
+
+test "with nowhere to report a failure, the roster still has only whole links" with scenarios {
+  faults = "{lost_answer}, error(Stderr.write, 1, failed(other)), crash(Disk.sync_yielding, 2)"
+  with_tool(() => expect_linked_or_named(simulate(replay: faults, () => run_command(plan_command))))
 }

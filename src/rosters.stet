@@ -25,7 +25,9 @@ pub fn Roster.merge(all_outcomes: [Outcome]) -> Roster {
   Roster { outcomes: all_outcomes, loans: loans.propose(all_outcomes.map(balance)) }
 }
 
-pub fn Roster.has_failures(self) -> Bool { @outcomes.any(outcome => outcome is :failed(_, _)) }
+pub fn Roster.failed_depots(self) -> List<Text> {
+  @outcomes.filter(outcome => outcome is :failed(_, _)).map(outcome => copy outcome.depot().name)
+}
 
 // Nobody knows what a failed depot needs, so it neither lends nor borrows.
 fn balance(outcome: Outcome) -> Balance {
