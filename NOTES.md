@@ -13,3 +13,19 @@
 4. Nothing from a builder that crashed or timed out reaches the roster, and its depot is named.
 5. The roster is written only after every builder has exited, and is never left half written.
 6. One builder that hangs or crashes doesn't cost the other depots their links.
+
+## Other rules
+- A duty is known by its name and its day, across all depots. The same name may be used on other days, but a second one on the same day is refused, even at another depot.
+- Names of depots and duties are compared without regard to case, and can't be blank or hold control characters.
+- Input columns may come in any order and case. Other columns, and spaces around a cell, are ignored. The first mistake stops the run before any builder starts.
+- `--out` can't be one of the input files.
+- A row has at most one duty on each day. Every week is 10,080 minutes long, so clock changes aren't allowed for.
+- A depot's rows always form a single link, even where two separate links would take one row fewer.
+- A depot with no duties has no rows, and all of its crews are spare.
+- The depot that's shortest borrows first, from the one with most to spare, and a tie goes to the one that's listed first. A loan may cover only part of a shortage.
+- Loans are only proposed. They're in the summary, and don't change the roster.
+- A builder also fails if it can't be started, gives an unreadable or invalid link, leaves a process running, or prints more than 1 MiB plus 1 KiB for each duty. What it writes to standard error is passed on.
+- A builder that runs past the time limit is killed at once, with whatever it started.
+- Failed depots are also named on standard error, before the roster is saved.
+- The roster is replaced even if builders failed, and has only its header if they all did.
+- The roster and the summary list depots in the order of the depots file. In the roster, a name that a spreadsheet would run as a formula gets a `'` in front.
