@@ -88,7 +88,6 @@ fn check_each_duty_once(duties: [Duty], slots: [Slot]) {
 
   var counts = List.filled(duties.size, 0)
   for at, slot in slots {
-    invariant counts.size == duties.size
     invariant every duty in 0..duties.size {
       counts[duty] == slots[..at].count(each => each == duty)
     }

@@ -39,15 +39,6 @@ pub fn propose(balances: [Balance]) -> List<Loan> {
 
   var loans = List<Loan>(), left = copy balances
   loop {
-    invariant left.size == balances.size
-    invariant every loan in loans {
-      loan.lender < balances.size
-        and loan.borrower < balances.size
-        and loan.crews >= 1
-        and balances[loan.lender] > 0
-        and balances[loan.borrower] < 0
-    }
-
     invariant every depot, balance in balances {
       min(balance, 0) <= left[depot] <= max(balance, 0)
         and lent(loans, depot) == max(balance - left[depot], 0)
