@@ -16,6 +16,19 @@ spec fn balance_after(balances: [Balance], loans: [Loan], depot: Int) -> Int {
   (balances.get(depot) else 0) - lent(loans, depot) + borrowed(loans, depot)
 }
 
+// Given the loans before it, this one is from the first depot with most to spare to the first that
+// is shortest, and is as large as both allow.
+spec fn is_in_turn(balances: [Balance], earlier: [Loan], loan: Loan) -> Bool {
+  most = balance_after(balances, earlier, loan.lender)
+  least = balance_after(balances, earlier, loan.borrower)
+  loan.crews == min(most, -least) and every depot in 0..balances.size {
+    balance = balance_after(balances, earlier, depot)
+    least <= balance <= most
+      and (depot >= loan.lender or balance < most)
+      and (depot >= loan.borrower or balance > least)
+  }
+}
+
 // The depot that's shortest borrows from the one with most to spare, until either kind runs out.
 // A tie goes to the depot that's listed first.
 pub fn propose(balances: [Balance]) -> List<Loan> {
@@ -37,6 +50,8 @@ pub fn propose(balances: [Balance]) -> List<Loan> {
   claim (every depot in 0..balances.size { balance_after(balances, result, depot) >= 0 })
     or (every depot in 0..balances.size { balance_after(balances, result, depot) <= 0 })
 
+  claim every turn, loan in result { is_in_turn(balances, result[..turn], loan) }
+
   var loans = List<Loan>(), left = copy balances
   loop {
     invariant every depot, balance in balances {
@@ -44,6 +59,8 @@ pub fn propose(balances: [Balance]) -> List<Loan> {
         and lent(loans, depot) == max(balance - left[depot], 0)
         and borrowed(loans, depot) == max(left[depot] - balance, 0)
     }
+
+    invariant every turn, loan in loans { is_in_turn(balances, loans[..turn], loan) }
 
     lender = left.find_max_by(balance => balance) else break
     borrower = left.find_min_by(balance => balance) else break
