@@ -1,7 +1,7 @@
 // Decides what a builder's run is worth, once the builder has ended.
 import exec
 import ./depots { Depot }
-import ./links { Link }
+import ./links { Link, Slot, is_valid }
 import ./protocol
 
 // A failed depot holds nothing that its builder printed, so none of that can be merged.
@@ -25,9 +25,21 @@ pub fn Outcome.depot(self) -> read Depot {
   }
 }
 
+// A depot has a link exactly when its builder ran to its end, exited with 0 and printed a valid
+// one, and the link is the one that was printed.
+pub spec fn is_fair(outcome: Outcome, run: exec.RunResult, output: [u8]) -> Bool {
+  ended_well = run.status is :exited(0) and run.complete
+  match outcome {
+    :built(link) => ended_well and protocol.is_answer(output, link.slots)
+    :failed(depot, _) => not ended_well or every slots: List<Slot> {
+      not (protocol.is_answer(output, slots) and is_valid(depot, slots))
+    }
+  }
+}
+
 pub fn judge(depot: Depot, run: exec.RunResult, output: [u8]) -> Outcome {
   claim result.depot() == depot
-  claim if result is :built(_) { run.status is :exited(0) and run.complete }
+  claim is_fair(result, run, output)
 
   if ending_problem(run) is some(reason) { return :failed(depot, reason) }
   slots = protocol.decode_answer(output) catch e { return :failed(depot, :unreadable("{e}")) }

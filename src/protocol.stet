@@ -10,7 +10,20 @@ data Answer { rows: List<Row> }
 
 Answer is Json
 
-pub fn encode_request(depot: Depot) -> Text { json.encode(depot) }
+// Whether `output` is an answer whose rows, one after another, are these slots.
+pub spec fn is_answer(output: [u8], slots: [Slot]) -> Bool {
+  any printed: Answer {
+    is_utf8(json.unmarked(output))
+      and json.means(json.unmarked(output), printed)
+      and slots == printed.rows.flat_map(row => copy row)
+  }
+}
+
+pub fn encode_request(depot: Depot) -> Text {
+  claim json.decode<Depot>(result) == depot
+
+  json.encode(depot)
+}
 
 // The whole of the built-in builder's work.
 pub fn answer(request: [u8]) -> Text {
@@ -24,5 +37,10 @@ pub fn answer(request: [u8]) -> Text {
 pub fn max_answer_bytes(depot: Depot) -> Int { (1 << 20) + 1024 * depot.duties.size }
 
 pub fn decode_answer(output: [u8]) -> List<Slot> {
+  claim if succeeds { is_answer(output, result) }
+  claim every slots: List<Slot> {
+    if is_answer(output, slots) { succeeds and result == slots }
+  }
+
   json.decode<Answer>(output).rows.flat_map(row => copy row)
 }

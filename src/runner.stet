@@ -10,10 +10,36 @@ import ./protocol
 // `ending` is none until the builder has exited.
 data Run { output: List<u8> = [], is_too_long: Bool = false, ending: exec.RunResult? = none }
 
+// All that the builder at this position has printed so far, in order.
+spec fn printed_by(position: Int) -> [u8] {
+  Children<Size>.next.calls.flat_map(call => {
+    if call.result is some(some(:output(key, bytes))) and key == position { bytes } else { [] }
+  })
+}
+
+spec fn has_ended(position: Int, ending: exec.RunResult) -> Bool {
+  any Children<Size>.next(_) returned event { event == :exited(position, ending) }
+}
+
+// Whether the outcome follows from what the builder at this position printed, and how it ended.
+spec fn is_own_builders(outcome: Outcome, position: Int) -> Bool {
+  if printed_by(position).size > protocol.max_answer_bytes(outcome.depot()) {
+    outcome is :failed(_, :too_much_output)
+  } else {
+    any ending: exec.RunResult {
+      has_ended(position, ending) and outcomes.is_fair(outcome, ending, printed_by(position))
+    }
+  }
+}
+
 // Returns once every builder has exited, with an outcome for each depot, in order.
 pub fn build_links(all_depots: [Depot], builder: Command, time_limit: Duration) -> List<Outcome> {
   claim result.size == all_depots.size
   claim every position, depot in all_depots { result[position].depot() == depot }
+  claim every position, outcome in result { is_own_builders(outcome, position) }
+  claim before Children<Size>.send(_, position, request) {
+    position < all_depots.size and request == protocol.encode_request(all_depots[position]).bytes
+  }
 
   var builders = start_all(all_depots, builder, time_limit)
   runs = gather(edit builders, all_depots)
@@ -44,11 +70,25 @@ fn start_all(all_depots: [Depot], builder: Command, time_limit: Duration) -> Chi
   builders
 }
 
+// Whether the run holds all of that builder's output and nobody else's, and only its own ending.
+spec fn is_record_of(run: Run, position: Int, depot: Depot) -> Bool {
+  run.is_too_long == (printed_by(position).size > protocol.max_answer_bytes(depot))
+    and (run.is_too_long or run.output == printed_by(position))
+    and if run.ending is some(ending) { has_ended(position, ending) }
+}
+
 fn gather(edit builders: Children<Size>, all_depots: [Depot]) -> List<Run> {
+  claim result.size == all_depots.size
+  claim every position, run in result { is_record_of(run, position, all_depots[position]) }
+
   var runs = List.filled(all_depots.size, Run {})
   while not builders.is_empty() {
+    invariant every position, run in runs { is_record_of(run, position, all_depots[position]) }
+
     builders.wait()
     while builders.next() is some(event) {
+      invariant every position, run in runs { is_record_of(run, position, all_depots[position]) }
+
       match take event {
         :output(position, bytes) => {
           edit run = runs[position]
@@ -69,6 +109,13 @@ fn gather(edit builders: Children<Size>, all_depots: [Depot]) -> List<Run> {
 }
 
 fn judge(depot: Depot, run: Run) -> Outcome {
+  claim result.depot() == depot
+  claim if run.is_too_long {
+    result is :failed(_, :too_much_output)
+  } else {
+    run.ending is some(ending) and outcomes.is_fair(result, ending, run.output)
+  }
+
   if run.is_too_long { return :failed(depot, :too_much_output) }
   outcomes.judge(depot, run.ending else panic("every builder has exited"), run.output)
 }

@@ -26,11 +26,40 @@ test "the builders run at the same time, and each is sent its depot" {
   expect Exec.stdin_of(2) == protocol.encode_request(one_duty())
 }
 
-test "answers that arrive in pieces aren't mixed up" {
-  (front, back) = (answer[..12], answer[12..])
-  first = playing([:stdout(front), :sleep(2s), :stdout(back)])
-  second = playing([:sleep(1s), :stdout(front), :sleep(2s), :stdout(back)])
-  expect verdicts([first, second]) == ["built", "built"]
+// Monday's duty, followed by rest days to fill this many rows.
+fn padded(rows: Size) -> Text {
+  answer.replace("]]", "]" + ",[null,null,null,null,null,null,null]".repeat(rows - 1) + "]")
+}
+
+// Any of these answers is valid for any of these depots, so the check of a link can't hide a
+// mix-up.
+test "requests, answers that arrive in pieces and exit codes aren't mixed up" {
+  all_depots = ["Ashford", "Dover", "Hythe"].map(name => Depot { ..one_duty(), name })
+  crashed = each(0..=3)  // With 3, none does.
+  for position in 0..3 {
+    (front, back) = (padded(position + 1)[..12], padded(position + 1)[12..])
+    script = playing([:sleep(each(1s, 2s, 4s)), :stdout(front), :sleep(2s), :stdout(back)])
+    Exec.register_once("builder", Script {
+      ..script,
+      code: if position == crashed { 7 } else { 0 },
+    })
+  }
+
+  for position, outcome in build_links(all_depots, "builder", 1m) {
+    expect Exec.stdin_of(position) == protocol.encode_request(all_depots[position])
+    expect outcome.depot() == all_depots[position]
+    if position == crashed {
+      expect outcome is :failed(_, :exit_code(7))
+    } else {
+      expect outcome is :built(link) and link.row_count() == position + 1
+    }
+  }
+}
+
+test "an answer may fill its limit of 1 MiB plus 1 KiB for each duty" {
+  full = answer.pad_end((1 << 20) + 1024)
+  expect verdicts([playing([:stdout(full)]), playing([:stdout(full + " ")])])
+    == ["built", "printed far more than a link"]
 }
 
 test "a builder that hangs or crashes fails only its own depot" {
