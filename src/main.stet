@@ -9,6 +9,7 @@ import ./protocol
 import ./report
 import ./rosters { Roster }
 import ./runner
+import ./sheet
 
 // Builds each depot's cyclic roster link, and proposes loans of crews between depots.
 type Action =
@@ -61,7 +62,7 @@ fn plan(options: Plan) -> Exit {
     io.print_error("roster: the builder failed for {failed.join(", ")}")
   }
 
-  io.save(options.out.path(), report.roster_csv(roster)) catch e {
+  io.save(options.out.path(), sheet.roster_csv(roster)) catch e {
     fail Failure { exit: :output_lost, message: "couldn't save the roster: {e}" }
   }
 

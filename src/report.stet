@@ -1,33 +1,7 @@
-// Lays a roster out for planners: as a CSV file, and as a summary for the terminal.
-import csv
+// Lays a roster out as a summary for the terminal.
 import unicode
-import ./depots { Day, days_per_week }
 import ./links { Link }
 import ./rosters { Roster }
-
-// Has a line for each row of each link, in which an empty cell is a rest day.
-pub fn roster_csv(roster: Roster) -> Text {
-  var writer = csv.Writer.for_people(',', line_ending: :lf)
-  header: List<Text> = ["depot", "row"]
-  writer.write_row(header + Day.all.map(day => copy day.name))
-  for outcome in roster.outcomes {
-    if outcome is :built(link) { write_link(edit writer, link) }
-  }
-
-  writer.take_text()
-}
-
-fn write_link(edit writer: csv.Writer, link: Link) {
-  for row, week in link.slots.chunks(days_per_week) {
-    writer.write_cell(link.depot.name)
-    writer.write_cell("{row + 1}")
-    for slot in week {
-      writer.write_cell(if slot is some(duty) { link.depot.duties[duty].name } else { "" })
-    }
-
-    writer.end_row()
-  }
-}
 
 pub fn summary(roster: Roster) -> Text {
   depot_table(roster) + loan_list(roster) + failure_list(roster)
