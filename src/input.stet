@@ -11,10 +11,53 @@ DutyRow is csv.Csv
 
 pub data InvalidInput { message: Text }
 
+spec fn is_same_name(a: Str, b: Str) -> Bool { unicode.name_key(a) == unicode.name_key(b) }
+
+pub spec fn have_own_names(all_depots: [Depot]) -> Bool {
+  every later, depot in all_depots {
+    every earlier in 0..later { not is_same_name(all_depots[earlier].name, depot.name) }
+  }
+}
+
+// Whether these are the file's depots, in its order and with its numbers.
+pub spec fn are_depots_of(text: Str, all_depots: [Depot]) -> Bool {
+  parse_rows<DepotRow>(text) returns rows
+    and rows.size == all_depots.size
+    and every at, depot in all_depots {
+      row = rows[at].1
+      depot.name == row.depot and depot.crews == row.crews and depot.min_rest == row.min_rest
+    }
+}
+
 // Returns the depots in the file's order, with no duties yet.
 pub fn parse_depots(text: Str) -> List<Depot> {
+  claim if succeeds { are_depots_of(text, result) and have_own_names(result) }
+  claim if succeeds {
+    every depot in result { depot.duties.is_empty() }
+  }
+
+  claim if fails and parse_rows<DepotRow>(text) returns rows {
+    any later in 0..rows.size {
+      any earlier in 0..later { is_same_name(rows[earlier].1.depot, rows[later].1.depot) }
+    }
+  }
+
   var found = List<Depot>(), names = Set<Text>()
-  for (line, row) in parse_rows<DepotRow>(text) {
+  rows = parse_rows<DepotRow>(text)
+  for at, (line, row) in rows {
+    invariant found.size == at and have_own_names(found)
+    invariant every done, depot in found {
+      depot == Depot {
+        name: rows[done].1.depot,
+        crews: rows[done].1.crews,
+        min_rest: rows[done].1.min_rest,
+      }
+    }
+
+    invariant every key: Text {
+      names.has(key) == any depot in found { unicode.name_key(depot.name) == key }
+    }
+
     if not names.add(unicode.name_key(row.depot)) {
       fail invalid(line, "depot {row.depot} is listed twice")
     }
@@ -25,13 +68,102 @@ pub fn parse_depots(text: Str) -> List<Depot> {
   found
 }
 
+spec fn duty_in(row: DutyRow) -> Duty? {
+  if row.sign_on >= row.sign_off { return none }
+  Duty { name: row.duty, day: row.day, sign_on: row.sign_on, sign_off: row.sign_off }
+}
+
+// The duties of the lines that name this depot, in order.
+spec fn duties_at(name: Str, rows: [(Size, DutyRow)]) -> List<Duty> {
+  (_, row) = rows.last() else return []
+  earlier = duties_at(name, rows[..rows.size - 1])
+  if is_same_name(row.depot, name) and duty_in(row) is some(duty) {
+    earlier + [duty]
+  } else {
+    earlier
+  }
+}
+
+// Whether this line names a depot, has a duty, and doesn't repeat an earlier line's.
+spec fn is_acceptable(rows: [(Size, DutyRow)], at: Int, all_depots: [Depot]) -> Bool {
+  (_, row) = rows.get(at) else return false
+  (any depot in all_depots { is_same_name(row.depot, depot.name) })
+    and row.sign_on < row.sign_off
+    and every earlier in 0..at {
+      not (is_same_name(rows[earlier].1.duty, row.duty) and rows[earlier].1.day == row.day)
+    }
+}
+
+// Whether each of the file's duties is at its own depot, once and unchanged, and there are no
+// others.
+pub spec fn have_duties_of(text: Str, all_depots: [Depot]) -> Bool {
+  parse_rows<DutyRow>(text) returns rows
+    and (every at in 0..rows.size { is_acceptable(rows, at, all_depots) })
+    and (every depot in all_depots { depot.duties == duties_at(depot.name, rows) })
+    and all_depots.sum(depot => depot.duties.size) == rows.size
+}
+
+// No two crews are sent to work the same duty, whether they're from one depot or from two.
+pub spec fn share_no_duty(all_depots: [Depot]) -> Bool {
+  every a, one in all_depots {
+    every b, other in all_depots {
+      every i, first in one.duties {
+        every j, second in other.duties {
+          if is_same_name(first.name, second.name) and first.day == second.day { a == b and i == j }
+        }
+      }
+    }
+  }
+}
+
+spec fn differ_only_in_duties(a: [Depot], b: [Depot]) -> Bool {
+  a.size == b.size and every at, depot in a {
+    depot.name == b[at].name and depot.crews == b[at].crews and depot.min_rest == b[at].min_rest
+  }
+}
+
 // Gives each duty in the file to its depot. A duty is known by its name and day, and one that two
 // depots both listed would end up in two links.
 pub fn add_duties(edit all_depots: [Depot], text: Str) {
-  var positions = Map<Text, Size>(), seen = Set<(Text, Day)>()
-  for position, depot in all_depots { positions[unicode.name_key(depot.name)] = position }
+  proved require have_own_names(all_depots)
+    and every depot in all_depots { depot.duties.is_empty() }
+  claim differ_only_in_duties(all_depots, old all_depots)
+  claim if succeeds {
+    have_duties_of(text, all_depots) and share_no_duty(all_depots)
+  }
 
-  for (line, row) in parse_rows<DutyRow>(text) {
+  claim if fails and parse_rows<DutyRow>(text) returns rows {
+    any at in 0..rows.size { not is_acceptable(rows, at, old all_depots) }
+  }
+
+  var positions = Map<Text, Size>(), seen = Set<(Text, Day)>()
+  for position, depot in all_depots {
+    invariant every key, found in positions {
+      found < position and unicode.name_key(all_depots[found].name) == key
+    }
+
+    invariant every done in 0..position { positions.has(unicode.name_key(all_depots[done].name)) }
+
+    positions[unicode.name_key(depot.name)] = position
+  }
+
+  rows = parse_rows<DutyRow>(text)
+  for at, (line, row) in rows {
+    invariant differ_only_in_duties(all_depots, old all_depots)
+    invariant every done in 0..at { is_acceptable(rows, done, old all_depots) }
+    invariant every depot in all_depots { depot.duties == duties_at(depot.name, rows[..at]) }
+    invariant all_depots.sum(depot => depot.duties.size) == at
+    invariant share_no_duty(all_depots)
+    invariant every depot in all_depots {
+      every duty in depot.duties { seen.has((unicode.name_key(duty.name), duty.day)) }
+    }
+
+    invariant every key: (Text, Day) {
+      seen.has(key) == any done in 0..at {
+        (unicode.name_key(rows[done].1.duty), rows[done].1.day) == key
+      }
+    }
+
     position = positions.get(unicode.name_key(row.depot))
       else fail invalid(line, "depot {row.depot} isn't in the depots file")
     if row.sign_off <= row.sign_on {
@@ -50,9 +182,14 @@ pub fn add_duties(edit all_depots: [Depot], text: Str) {
 // Returns each row with its line number. The header is checked even if no rows follow it, or an
 // empty duties file would make every crew look spare.
 fn parse_rows<Row: csv.Csv + Owned>(text: Str) -> List<(Size, Row)> {
+  // No row is skipped, or read twice.
+  spec row_count = csv.table_of(csv.without_bom(text, true), ',').size
+  claim if succeeds { result.size == max(row_count - 1, 0) }
+
   var rows = List<(Size, Row)>()
   {
     var reader = csv.named_reader(text, ',')
+    proof csv.table_splits_at_first_record(reader.names, csv.without_bom(text, true), ',')
     reader.rename_columns(name => name.trim().lower_ascii())
     for column in csv.column_names<Row>() {
       if not reader.names.has(column) {
@@ -61,6 +198,9 @@ fn parse_rows<Row: csv.Csv + Owned>(text: Str) -> List<(Size, Row)> {
     }
 
     while reader.next() {
+      invariant reader.separator_byte() == ',' and not reader.is_exact()
+      invariant rows.size + csv.table_of(reader.remaining(), ',').size == max(row_count - 1, 0)
+
       rows.push((reader.line, reader.decode<Row>(csv.RecordOptions { trim_cells: true })))
     }
   } catch e {

@@ -1,3 +1,5 @@
+import random
+
 const two_depots = "depot,crews,min_rest\nAshford,3,720\nDover,0,660\n"
 
 fn read_both(depots_text: Str, duties_text: Str) -> List<Depot> {
@@ -30,6 +32,29 @@ test "a spreadsheet's export is read, whatever its columns' order, case and spac
     "\u{feff}Day, Duty,Note,Depot,sign_off,sign_on\r\nmon, \u{c9}1 ,\"a, b\",DOVER ,840, 360\r\n"
   expect read_both(two_depots, duties)[1].duties
     == [Duty { name: "\u{c9}1", day: :mon, sign_on: 360, sign_off: 840 }]
+}
+
+data Line { is_at_dover: Bool, day: Day, sign_on: SignOn, length: Length }
+type Length = Int where 1 <= it <= 1441
+
+// The claims begin with the rows that the csv library decodes, so this covers the step before them.
+test "each cell reaches its own field, in any order of columns" (lines: List<Line>, seed: u32) {
+  var order: List<Size> = [0, 1, 2, 3, 4], rng = random.new(seed)
+  rng.shuffle(edit order)
+
+  var rows: List<List<Text>> = [["duty", "depot", "day", "sign_on", "sign_off"]]
+  var ashford = List<Duty>(), dover = List<Duty>()
+  for number, line in lines {
+    (name, sign_off) = ("{number} up", line.sign_on + line.length)
+    depot = if line.is_at_dover { "dover" } else { "Ashford" }
+    rows.push([name, depot, "{line.day}", "{line.sign_on}", "{sign_off}"])
+
+    edit duties = if line.is_at_dover { dover } else { ashford }
+    duties.push(Duty { name, day: line.day, sign_on: line.sign_on, sign_off })
+  }
+
+  text = rows.map(row => order.map(column => copy row[column]).join(",")).join("\n")
+  expect read_both(two_depots, text).map(depot => copy depot.duties) == [ashford, dover]
 }
 
 test "a file with no header is refused" {
