@@ -38,12 +38,34 @@ table Exit       | code: u8 {
 
 data Failure { exit: Exit, message: Text }
 
-// The roster isn't saved until the builders have been run to their end, and there's no other way to
-// write it. Starting a child counts as using files, since its streams could be files.
-claim before io.save(_, _, _) { runner.build_links returned _ }
+// The roster isn't saved until the builders have been run to their end, it shows just their links,
+// and there's no other way to write it. Starting a child counts as using files, since its streams
+// could be files.
+claim before io.save(_, contents, _) {
+  any runner.build_links(_, _, _) returned all_outcomes {
+    sheet.shows_links(contents, all_outcomes)
+  }
+}
+
+claim before runner.build_links(_, _, _) { not runner.build_links called }
+claim never uses programs except [runner.build_links]
 claim never uses files except [files.read, io.save, exec.start]
 
 fn plan(options: Plan) -> Exit {
+  claim before runner.build_links(given, _, time_limit) {
+    time_limit == options.time_limit and is_read_from(options.depots, options.duties, given)
+  }
+
+  claim before io.save(path, _, is_durable) { path == options.out.path() and is_durable }
+  claim if succeeds { io.save returned _ }
+  claim if succeeds {
+    any runner.build_links(_, _, _) returned all_outcomes {
+      io.printed() == report.summary(Roster.merge(all_outcomes)).bytes
+        and result
+          == if all_outcomes.all(outcome => outcome is :built(_)) { :done } else { :builder_failed }
+    }
+  }
+
   all_depots = read_depots(options.depots, options.duties)
   refuse_overwriting(options.depots, options.out)
   refuse_overwriting(options.duties, options.out)
@@ -70,7 +92,20 @@ fn plan(options: Plan) -> Exit {
   if failed.is_empty() { :done } else { :builder_failed }
 }
 
+spec fn is_read_from(depots_file: cli.File, duties_file: cli.File, all_depots: [Depot]) -> Bool {
+  input.have_own_names(all_depots)
+    and input.share_no_duty(all_depots)
+    and (any io.read_text(path, _) returned text {
+      path == depots_file.path() and input.are_depots_of(text, all_depots)
+    })
+    and (any io.read_text(path, _) returned text {
+      path == duties_file.path() and input.have_duties_of(text, all_depots)
+    })
+}
+
 fn read_depots(depots_file: cli.File, duties_file: cli.File) -> List<Depot> {
+  claim if succeeds { is_read_from(depots_file, duties_file, result) }
+
   depots_text = io.read_text(depots_file.path()) catch e { fail bad_input("{e}") }
   duties_text = io.read_text(duties_file.path()) catch e { fail bad_input("{e}") }
   var all_depots = input.parse_depots(depots_text) catch e {
