@@ -1,5 +1,6 @@
 import random
 import ./depots { Day }
+import ./fewest
 import ./links { Link }
 import ./samples { depot, duty }
 
@@ -41,6 +42,32 @@ fn random_depot(edit rng: random.Rng, duty_count: Size) -> Depot {
   depot(rng.below(if rng.below(2) == 0 { 5 } else { 29 }) * 360, duties)
 }
 
+// Real depots work the same turns on most days, so whole groups of duties are alike. Long turns
+// leave so little slack that the groups often can't be traded.
+fn depot_of_turns(edit rng: random.Rng, duty_count: Size) -> Depot {
+  turns = List.filled_by(2 + rng.below(3), _ => {
+    sign_on = rng.below(minutes_per_day)
+    (sign_on, sign_on + 600 + rng.below(121))
+  })
+
+  var duties = List<Duty>()
+  for _ in 0..duty_count.ceil_div(7) {
+    (sign_on, sign_off) = turns[rng.below(turns.size)]
+    duties.append(Day.all.map(day => duty(day, sign_on, sign_off)))
+  }
+
+  rng.shuffle(edit duties)
+  depot(720, duties[..duties.size - rng.below(2)])
+}
+
+// Times fall on any minute, so that ties are rare.
+fn irregular_depot(edit rng: random.Rng, duty_count: Size) -> Depot {
+  depot(480 + rng.below(480), List.filled_by(duty_count, _ => {
+    sign_on = rng.below(minutes_per_day)
+    duty(Day.all[rng.below(7)], sign_on, sign_on + 240 + rng.below(480))
+  }))
+}
+
 test "a week of day duties fits one row" {
   week = Day.all.map(day => duty(day, 480, 960))
   expect build(depot(720, week)) == [0, 1, 2, 3, 4, 5, 6]
@@ -74,7 +101,31 @@ test "no order of the duties has fewer rows" (seed: u32) {
   for duty_count in 1..=6 {
     small = random_depot(edit rng, duty_count)
     expect rows_built(small) == fewest_rows(small.duties, small.min_rest)
+    expect rows_built(small) == fewest.rows(small)
   }
+}
+
+test "a depot of 40 to 200 duties gets as few rows as the proved bound" (seed: u32) {
+  var rng = random.new(seed)
+  duty_count = 40 + rng.below(161)
+  for real in [
+    random_depot(edit rng, duty_count),
+    depot_of_turns(edit rng, duty_count),
+    irregular_depot(edit rng, duty_count),
+  ] {
+    expect rows_built(real) == fewest.rows(real)
+  }
+}
+
+test "196 earlies and lates that can't be traded need just one more row" {
+  var duties = List<Duty>()
+  for _ in 0..14 {
+    duties.append(
+      Day.all.map(day => duty(day, 300, 1020)) + Day.all.map(day => duty(day, 660, 1380))
+    )
+  }
+
+  expect rows_built(depot(720, duties)) == 29 and fewest.rows(depot(720, duties)) == 29
 }
 
 test "a busy depot gets a valid link" (seed: u32) {
