@@ -8,12 +8,21 @@
 // few rows, and one more crew is enough to join them all.
 import graph
 import ./depots { Depot, Duty, Rest, days_per_week, minutes_per_day, minutes_per_week }
-import ./links { Slot }
+import ./fewest
+import ./links { Slot, is_valid }
 
 // A duty's sign-on, or the moment when its crew is ready again.
 data Event { minute: Int, is_sign_on: Bool, duty: Size }
 
+pub spec fn has_fewest_rows(depot: Depot, slots: [Slot]) -> Bool {
+  every other: List<Slot> {
+    if is_valid(depot, other) { slots.size <= other.size }
+  }
+}
+
 pub fn build(depot: Depot) -> List<Slot> {
+  claim has_fewest_rows(depot, result)
+
   if depot.duties.is_empty() { return [] }
 
   events = from_busiest_moment(week_of_events(depot))
@@ -22,7 +31,11 @@ pub fn build(depot: Depot) -> List<Slot> {
   order = single_cycle(ready, sign_ons)
     else single_cycle(with_extra_crew(ready), sign_ons)
     else panic("with an extra crew, someone is always waiting, so every cycle can be joined")
-  lay_out(depot, order)
+  slots = lay_out(depot, order)
+
+  // One row too many would pass for a valid link, and quietly change the loans.
+  if slots.size > fewest.rows(depot) * days_per_week { panic("the link has the fewest rows") }
+  slots
 }
 
 // Minutes count from the midnight that begins Monday.

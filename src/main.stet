@@ -125,6 +125,10 @@ fn refuse_overwriting(source: cli.File, out: cli.File) {
 }
 
 fn link() -> Exit {
+  claim if succeeds {
+    any io.read_stdin(_) returned request { io.printed() == protocol.answer(request).bytes + "\n" }
+  }
+
   request = io.read_stdin() catch e { fail bad_input("{e}") }
   answer = protocol.answer(request) catch e { fail bad_input("{e}") }
   print("{answer}\n")

@@ -27,8 +27,14 @@ pub fn encode_request(depot: Depot) -> Text {
 
 // The whole of the built-in builder's work.
 pub fn answer(request: [u8]) -> Text {
+  claim if succeeds {
+    is_answer(result, builder.build(json.decode<Depot>(request)))
+  }
+
   slots = builder.build(json.decode<Depot>(request))
   rows = slots.chunks(days_per_week).map(row => Row(copy row))
+  prove rows.size * 7 == slots.size
+  proof rows_join_up(rows, slots)
   json.encode(Answer { rows })
 }
 
@@ -43,4 +49,13 @@ pub fn decode_answer(output: [u8]) -> List<Slot> {
   }
 
   json.decode<Answer>(output).rows.flat_map(row => copy row)
+}
+
+proof fn rows_join_up(rows: [Row], slots: [Slot]) {
+  require rows.size * 7 == slots.size
+  require every at, row in rows { row == slots[at * 7..at * 7 + 7] }
+  decreases rows.size
+  claim rows.flat_map(row => copy row) == slots
+
+  if rows.size > 0 { rows_join_up(rows[..rows.size - 1], slots[..slots.size - 7]) }
 }
