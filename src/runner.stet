@@ -21,14 +21,17 @@ spec fn has_ended(position: Int, ending: exec.RunResult) -> Bool {
   any Children<Size>.next(_) returned event { event == :exited(position, ending) }
 }
 
-// Whether the outcome follows from what the builder at this position printed, and how it ended.
+// Whether the builder at this position has ended, and the outcome follows from how it did and from
+// what it printed.
 spec fn is_own_builders(outcome: Outcome, position: Int) -> Bool {
-  if printed_by(position).size > protocol.max_answer_bytes(outcome.depot()) {
-    outcome is :failed(_, :too_much_output)
-  } else {
-    any ending: exec.RunResult {
-      has_ended(position, ending) and outcomes.is_fair(outcome, ending, printed_by(position))
-    }
+  output = printed_by(position)
+  any ending: exec.RunResult {
+    has_ended(position, ending)
+      and if output.size > protocol.max_answer_bytes(outcome.depot()) {
+        outcome is :failed(_, :too_much_output)
+      } else {
+        outcomes.is_fair(outcome, ending, output)
+      }
   }
 }
 
@@ -110,12 +113,14 @@ fn gather(edit builders: Children<Size>, all_depots: [Depot]) -> List<Run> {
 
 fn judge(depot: Depot, run: Run) -> Outcome {
   claim result.depot() == depot
-  claim if run.is_too_long {
-    result is :failed(_, :too_much_output)
-  } else {
-    run.ending is some(ending) and outcomes.is_fair(result, ending, run.output)
-  }
+  claim run.ending is some(ending)
+    and if run.is_too_long {
+      result is :failed(_, :too_much_output)
+    } else {
+      outcomes.is_fair(result, ending, run.output)
+    }
 
+  ending = run.ending else panic("every builder has exited")
   if run.is_too_long { return :failed(depot, :too_much_output) }
-  outcomes.judge(depot, run.ending else panic("every builder has exited"), run.output)
+  outcomes.judge(depot, ending, run.output)
 }
