@@ -83,10 +83,16 @@ test "bad input is refused, and changes nothing" with scenarios {
       plan_command.replace("roster.csv", "./duties.csv"),
       "--out would overwrite duties.csv",
     )
+    expect_refusal(
+      plan_command.replace("roster.csv", "depots.csv"),
+      "--out would overwrite depots.csv",
+    )
     expect run_command("{plan_command} --time-limit 0s").exit_code == 2
 
     write_file("duties.csv", duties_csv.replace("D2,Dover", "D2,Deal"))
     expect_refusal(plan_command, "duties.csv: depot Deal isn't in the depots file, on line 4")
+    write_file("depots.csv", depots_csv + "DOVER,2,720\n")
+    expect_refusal(plan_command, "depots.csv: depot DOVER is listed twice, on line 4")
   })
 }
 

@@ -61,3 +61,16 @@ if kill -0 "$sleeper" 2> /dev/null; then echo "a builder's own child outlived it
 
 plan 1 --builder ./missing
 expect_text out "Ashford: its builder couldn't be started"
+
+# Each builder prints a valid answer and exits with 0, but Dover's leaves a process behind.
+cat > builder <<'END'
+#!/bin/sh
+request=$(cat)
+echo "$request" | "$PROGRAM" link
+case $request in *Dover*) sleep 120 & echo $! > sleeper ;; esac
+END
+
+plan 1 --builder ./builder
+expect_text out 'Dover: its builder left a process running'
+test "$(cut -d, -f1 roster.csv | tr '\n' ' ')" = 'depot Ashford Crashes Floods Hangs '
+if kill -0 "$(cat sleeper)" 2> /dev/null; then echo "a leftover process wasn't ended"; exit 1; fi
