@@ -57,11 +57,7 @@ fn find_peaks(depot: Depot) -> Peaks {
   most = kept.max() else panic("a week has minutes")
   var count = 0, earlier = List<Size>()
   for minute, crews in kept {
-    invariant earlier.size == minute and count <= minute
     invariant count >= 1 or not kept[..minute].has(most)
-    invariant every at, passed in earlier {
-      passed <= count and every before in 0..at { earlier[before] <= passed }
-    }
 
     earlier.push(count)
     if crews == most { count += 1 }

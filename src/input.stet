@@ -198,7 +198,6 @@ fn parse_rows<Row: csv.Csv + Owned>(text: Str) -> List<(Size, Row)> {
     }
 
     while reader.next() {
-      invariant reader.separator_byte() == ',' and not reader.is_exact()
       invariant rows.size + csv.table_of(reader.remaining(), ',').size == max(row_count - 1, 0)
 
       rows.push((reader.line, reader.decode<Row>(csv.RecordOptions { trim_cells: true })))

@@ -119,10 +119,6 @@ fn loan_list(roster: Roster) -> Text {
     "{lender.name} lends {loan.crews.with_noun("crew", "crews")} to {borrower.name}"
   })
 
-  prove every at, line in lines {
-    "  " + line.bytes + "\n" == loan_line(roster.outcomes, roster.loans[at])
-  }
-
   proof flat_map_same(
     lines,
     line => "  " + line.bytes + "\n",

@@ -70,15 +70,12 @@ fn to_csv(lines: [List<Text>]) -> Text {
 
   var writer = csv.Writer.for_people(',', line_ending: :lf)
   for at, line in lines {
-    invariant writer.is_between_rows()
-      and writer.escapes_formulas()
-      and writer.separator_byte() == ','
+    // The text so far reads back as the lines so far.
     invariant csv.is_written_table(writer.pending_text(), lines[..at], ',', true)
 
     spec start = writer.pending_text()
     for column, cell in line {
       invariant writer.escapes_formulas() and writer.separator_byte() == ','
-      invariant writer.has_started_row(start, line, column)
 
       spec before = writer
       writer.write_cell(cell)

@@ -39,14 +39,6 @@ proof fn slots_add_up(depot: Depot, slots: [Slot], peaks: Peaks, count: Int) {
   if count == 0 { return }
   slots_add_up(depot, slots, peaks, count - 1)
   one_more_duty(depot, slots, peaks, count - 1)
-  prove peaks_in(depot, peaks, count - 1) == peaks.during(depot.duties[count - 1], depot.min_rest)
-  prove times_worked(slots, count - 1) == 1
-  prove peaks_in_first(depot, slots, peaks, count)
-    == peaks_in_first(depot, slots, peaks, count - 1)
-      + peaks.during(depot.duties[count - 1], depot.min_rest)
-  prove depot.duties[..count].sum(duty => peaks.during(duty, depot.min_rest))
-    == depot.duties[..count - 1].sum(duty => peaks.during(duty, depot.min_rest))
-      + peaks.during(depot.duties[count - 1], depot.min_rest)
 }
 
 // A crew that signs on `weeks` rows further down has passed at least as many peaks as when it
@@ -132,5 +124,13 @@ proof fn rows_pass_enough_peaks(depot: Depot, slots: [Slot], peaks: Peaks, group
   )
   prove slots[..to + 1].sum(slot => peaks_in(depot, peaks, slot))
     == slots.sum(slot => peaks_in(depot, peaks, slot))
-  prove if is_split(depot, peaks, group) { is_mixed(depot, slots, peaks, group, first, to) }
+
+  // Every duty is in the link, so if they're split, the crew has to change groups somewhere.
+  prove if is_split(depot, peaks, group) { is_mixed(depot, slots, peaks, group, first, to) } by {
+    side = group[peaks.lull(start(first))]
+    other = depot.duties.find_where(duty => group[peaks.lull(start(duty))] != side) else 0
+    at = slots.find_where(slot => slot == other) else 0
+    prove group[peaks.lull(start(depot.duties[other]))] != side
+    prove at <= to and duty_at(depot, slots, at) == depot.duties[other]
+  }
 }
