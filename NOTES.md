@@ -21,6 +21,7 @@
 - `--out` can't be one of the input files.
 - A row has at most one duty on each day. Every week is 10,080 minutes long, so clock changes aren't allowed for.
 - A depot's rows always form a single link, even where two separate links would take one row fewer.
+- The built-in builder crashes, and so fails its depot, rather than give a link with more rows than it needs. Another builder's link may have extra rows, and each takes a crew.
 - A depot with no duties has no rows, and all of its crews are spare.
 - The depot that's shortest borrows first, from the one with most to spare, and a tie goes to the one that's listed first. A loan may cover only part of a shortage.
 - Loans are only proposed. They're in the summary, and don't change the roster.

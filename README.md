@@ -43,21 +43,27 @@ Both of a duty's times count from the midnight that begins its day, so 22:00 to 
     {"rows":[[null,0,null,null,null,null,null]]}
 
 ## What's proved, and what's tested
-No builder is trusted, so its link is **checked on every run**. That check is proved to accept a link exactly when:
-- the rest between any two of its duties meets the depot's minimum, including across the wrap from the last row to the first
-- each of the depot's duties is in it once, on its own day, and it has nothing else but rest days, in whole rows.
+These are **checked on every run**:
+- No builder is trusted, so its link is checked. That check is proved to accept a link exactly when:
+  - the rest between any two of its duties meets the depot's minimum, including across the wrap from the last row to the first
+  - each of the depot's duties is in it once, on its own day, and it has nothing else but rest days, in whole rows.
+- The built-in builder's link has the fewest rows. It's compared with a bound, and no valid link has fewer rows than that, which is proved for depots of any size. A link from `--builder` isn't compared with it.
+- Every builder has been reported as ended before the roster is saved.
 
-These are **proved** too:
-- The merged roster holds only links that passed that check, and each depot has either one link of its own or a failure.
-- A link is accepted only from a run that's recorded as complete, with exit code 0.
-- A lender keeps a crew for every row of its own link, and a failed depot neither lends nor borrows.
-- Given how many crews each depot can spare or lacks, none borrows more than it lacks, and none is left short while another has a crew to spare.
-- The roster isn't saved until the code that runs the builders has returned.
+These are **proved**, from the input files to the output:
+
+| What's proved | Where the proof stops |
+|-|-|
+| The builders are run for the depots file's depots, with their crews and minimum rest. Each row of the duties file reaches the depot that it names, once, with its name, day and times unchanged, and no two depots share a duty. A row that can be read is refused only for a repeated name, an unknown depot or a sign-off that isn't after its sign-on. | As many rows are read as the file has, but turning a row's cells into names and numbers is only tested. So is which names count as the same. |
+| A builder is sent only its own depot. The depot gets a link exactly when that builder ended by itself with exit code 0, left nothing running, and printed a valid link within the size limit. It's the link that was printed. So nothing from a builder that crashed or timed out is merged. | It starts from what the `children` library reports of each builder's output and ending. The reason that's given for a failure is only tested. |
+| A lender keeps a crew for every row of its own link. No depot borrows more than it lacks, and none is left short while another has a crew to spare. A failed depot neither lends nor borrows. | The order of the loans is proved from each depot's number of spare crews, and is only tested for a whole roster. |
+| The text that's saved to `--out` reads back as a header and the rows of those links, in order, with nothing else. No cell of it would run as a formula. | It ends where that text is handed to `io.save`. |
+| A run that finishes has saved the roster and printed the summary. The summary has each depot's figures, lists exactly those loans, and names every failed depot. | The table's cells are proved, but lining them up in columns is only tested. |
 
 These are **only tested**:
-- The built-in builder always finds a valid link, and no link has fewer rows. It's compared with a search of every order, for up to six duties.
-- The builders run at once, each one's output and ending are recorded against its own depot, late ones are killed, and all have exited before the roster is written.
-- Reading the input files, which refuses a duty that's listed twice, and writing the roster and the summary.
+- The built-in builder always finds a link that passes both checks. That's tried on generated depots, including ones of 40 to 200 duties, and on one of 100,000. For up to six duties, its rows are also compared with a search of every order.
+- The builders run at once, one that hangs or crashes doesn't hold up the others, and late ones are killed with whatever they started.
+- The exit codes, the messages on standard error, and that `--out` can't be an input file.
 - A kill, a power cut or a failing disk leaves the old roster or the new one.
 
-200 depots with 200,000 duties take about half a second, and 60 MB in the largest process.
+200 depots with 200,000 duties take about half a second, and 65 MB in the largest process.
