@@ -34,6 +34,11 @@ test "a spreadsheet's export is read, whatever its columns' order, case and spac
     == [Duty { name: "\u{c9}1", day: :mon, sign_on: 360, sign_off: 840 }]
 }
 
+test "other columns are ignored, even if they have the same heading" {
+  depots_text = "depot,Note,crews,note,min_rest, , \nAshford,a,3,b,720, , \nDover,c,0,d,660, , \n"
+  expect parse_depots(depots_text) == parse_depots(two_depots)
+}
+
 data Line { is_at_dover: Bool, day: Day, sign_on: SignOn, length: Length }
 type Length = Int where 1 <= it <= 1441
 
