@@ -62,6 +62,49 @@ test "each cell reaches its own field, in any order of columns" (lines: List<Lin
   expect read_both(two_depots, text).map(depot => copy depot.duties) == [ashford, dover]
 }
 
+// Most of these are alike in some way, and some look like a column that's needed.
+const other_cells: [Str] = ["", " ", "note", "Note", "note ", "1", "1 note", "days", "a, \"b\"\n"]
+
+// Writes the rows with up to four other columns among theirs, and with spaces around some cells.
+fn disguised(rows: [List<Text>], edit rng: random.Rng) -> Text {
+  var grid = copy rows
+  for _ in 0..rng.below(5) {
+    column = rng.below(grid[0].size + 1)
+    for edit row in grid { row.insert(column, other_cells[rng.below(other_cells.size)]) }
+  }
+
+  var text: Text = if rng.below(2) == 0 { "\u{feff}" } else { "" }
+  for row in grid {
+    text += row.map(cell => written(cell, edit rng)).join(",")
+    text += if rng.below(2) == 0 { "\r\n" } else { "\n" }
+  }
+
+  text
+}
+
+fn written(cell: Str, edit rng: random.Rng) -> Text {
+  if cell.has(',') or rng.below(2) == 0 { return "\"{cell.replace("\"", "\"\"")}\"" }
+  " ".repeat(rng.below(2)) + cell + " ".repeat(rng.below(2))
+}
+
+// The claims say nothing of a file that can't be read, so they'd allow any file to be refused.
+test "a file's layout doesn't change what's read from it" (seed: u32) {
+  var rng = random.new(seed)
+  depots_text = disguised(
+    [["depot", "crews", "min_rest"], ["Ashford, Kent", "3", "720"], ["Dover", "0", "660"]],
+    edit rng,
+  )
+  duties_text = disguised(
+    [["Duty", "Depot", "Day", "sign_on", "sign_off"], ["N1", "Ashford, Kent", "sun", "60", "500"]],
+    edit rng,
+  )
+  night = Duty { name: "N1", day: :sun, sign_on: 60, sign_off: 500 }
+  expect read_both(depots_text, duties_text) == [
+    Depot { name: "Ashford, Kent", crews: 3, min_rest: 720, duties: [night] },
+    Depot { name: "Dover", crews: 0, min_rest: 660 },
+  ]
+}
+
 test "a file with no header is refused" {
   expect read_both(two_depots, "") fails InvalidInput { message: "there's no column named duty" }
 }
