@@ -179,18 +179,25 @@ pub fn add_duties(edit all_depots: [Depot], text: Str) {
   }
 }
 
+// How many rows follow the header.
+spec fn row_count(text: Str) -> Int {
+  max(csv.table_of(csv.without_bom(text, true), ',').size - 1, 0)
+}
+
 // Returns each row with its line number. The header is checked even if no rows follow it, or an
 // empty duties file would make every crew look spare.
 fn parse_rows<Row: csv.Csv + Owned>(text: Str) -> List<(Size, Row)> {
-  // No row is skipped, or read twice.
-  spec row_count = csv.table_of(csv.without_bom(text, true), ',').size
-  claim if succeeds { result.size == max(row_count - 1, 0) }
+  // No row of the tidied file is skipped, or read twice.
+  claim if succeeds {
+    tidied(text, csv.column_names<Row>()) returns tidy and result.size == row_count(tidy)
+  }
 
   var rows = List<(Size, Row)>()
   {
-    var reader = csv.named_reader(text, ',')
-    proof csv.table_splits_at_first_record(reader.names, csv.without_bom(text, true), ',')
-    reader.rename_columns(name => name.trim().lower_ascii())
+    tidy = tidied(text, csv.column_names<Row>())
+    var reader = csv.named_reader(tidy, ',')
+    proof csv.table_splits_at_first_record(reader.names, csv.without_bom(tidy, true), ',')
+    reader.rename_columns(column_name)
     for column in csv.column_names<Row>() {
       if not reader.names.has(column) {
         fail InvalidInput { message: "there's no column named {column}" }
@@ -198,7 +205,7 @@ fn parse_rows<Row: csv.Csv + Owned>(text: Str) -> List<(Size, Row)> {
     }
 
     while reader.next() {
-      invariant rows.size + csv.table_of(reader.remaining(), ',').size == max(row_count - 1, 0)
+      invariant rows.size + csv.table_of(reader.remaining(), ',').size == row_count(tidy)
 
       rows.push((reader.line, reader.decode<Row>(csv.RecordOptions { trim_cells: true })))
     }
@@ -211,6 +218,25 @@ fn parse_rows<Row: csv.Csv + Owned>(text: Str) -> List<(Size, Row)> {
   }
 
   rows
+}
+
+fn column_name(heading: Str) -> Text { heading.trim().lower_ascii() }
+
+// The reader refuses any repeated heading, so the columns that aren't needed are numbered. Their
+// headings are kept after the number, since a line break in one counts toward the line numbers.
+fn tidied(text: Str, needed: [Text]) -> Text {
+  var header = csv.reader(text, ','), changes = List<csv.Change>()
+  if not header.next() { return text }
+  for column, heading in header.row {
+    if not needed.has(column_name(heading)) {
+      changes.push(:set(header.row_number, column, "{column} {heading}"))
+    }
+  }
+
+  if changes.is_empty() { return text }
+  csv.with_changes(text, csv.Writer.for_programs(','), changes) catch csv.MissingRow(_) {
+    panic("the header is a row")
+  }
 }
 
 fn invalid(line: Size, reason: Str) -> InvalidInput {

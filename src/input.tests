@@ -39,6 +39,18 @@ test "other columns are ignored, even if they have the same heading" {
   expect parse_depots(depots_text) == parse_depots(two_depots)
 }
 
+test "a column that's needed can't be there twice" {
+  expect parse_depots("depot,crews,note,min_rest, Crews\nDover,1,a,720,2\n") fails InvalidInput {
+    message: "two columns have the same name, on line 1",
+  }
+}
+
+test "blank lines and a heading of two lines count toward a mistake's line number" {
+  expect parse_depots(
+    "\n\"last\nnote\",depot,crews,min_rest\n,Dover,1,720\n,dover,1,720\n"
+  ) fails InvalidInput { message: "depot dover is listed twice, on line 5" }
+}
+
 data Line { is_at_dover: Bool, day: Day, sign_on: SignOn, length: Length }
 type Length = Int where 1 <= it <= 1441
 
