@@ -51,6 +51,11 @@ test "blank lines and a heading of two lines count toward a mistake's line numbe
   ) fails InvalidInput { message: "depot dover is listed twice, on line 5" }
 }
 
+test "spaces around a cell are ignored, even if it's in quotes" {
+  expect parse_depots("crews, depot, min_rest\n3, \"Ashford, Kent\" , 720\n")
+    == [Depot { name: "Ashford, Kent", crews: 3, min_rest: 720 }]
+}
+
 data Line { is_at_dover: Bool, day: Day, sign_on: SignOn, length: Length }
 type Length = Int where 1 <= it <= 1441
 
