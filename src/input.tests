@@ -80,7 +80,11 @@ test "each cell reaches its own field, in any order of columns" (lines: List<Lin
 }
 
 // Most of these are alike in some way, and some look like a column that's needed.
-const other_cells: [Str] = ["", " ", "note", "Note", "note ", "1", "1 note", "days", "a, \"b\"\n"]
+const other_cells: [Str] = [
+  "", " ", "note", "Note", "note ", "1", "1 note", "days", "a, \"b\"", "a,\n \"b\" \n",
+]
+
+const spaces: [Str] = ["", "", " ", " \t"]
 
 // Writes the rows with up to four other columns among theirs, and with spaces around some cells.
 fn disguised(rows: [List<Text>], edit rng: random.Rng) -> Text {
@@ -90,18 +94,23 @@ fn disguised(rows: [List<Text>], edit rng: random.Rng) -> Text {
     for edit row in grid { row.insert(column, other_cells[rng.below(other_cells.size)]) }
   }
 
+  // A file with spaces around its quotes has to have each row on one line.
+  has_spaced_quotes = grid.all(row => row.all(cell => not cell.has('\n')))
   var text: Text = if rng.below(2) == 0 { "\u{feff}" } else { "" }
   for row in grid {
-    text += row.map(cell => written(cell, edit rng)).join(",")
+    text += row.map(cell => written(cell, has_spaced_quotes, edit rng)).join(",")
     text += if rng.below(2) == 0 { "\r\n" } else { "\n" }
   }
 
   text
 }
 
-fn written(cell: Str, edit rng: random.Rng) -> Text {
-  if cell.has(',') or rng.below(2) == 0 { return "\"{cell.replace("\"", "\"\"")}\"" }
-  " ".repeat(rng.below(2)) + cell + " ".repeat(rng.below(2))
+fn written(cell: Str, has_spaced_quotes: Bool, edit rng: random.Rng) -> Text {
+  (before, after) = (spaces[rng.below(spaces.size)], spaces[rng.below(spaces.size)])
+  if not cell.has(',') and rng.below(2) == 0 { return "{before}{cell}{after}" }
+
+  quoted = "\"{cell.replace("\"", "\"\"")}\""
+  if has_spaced_quotes { "{before}{quoted}{after}" } else { quoted }
 }
 
 // The claims say nothing of a file that can't be read, so they'd allow any file to be refused.
