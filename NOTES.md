@@ -17,7 +17,9 @@
 ## Other rules
 - A duty is known by its name and its day, across all depots. The same name may be used on other days, but a second one on the same day is refused, even at another depot.
 - Names of depots and duties are compared without regard to case, and can't be blank or hold control characters.
-- Input columns may come in any order and case. Other columns, and spaces around a cell, are ignored. The first mistake stops the run before any builder starts.
+- Input columns may come in any order and case. Other columns, and spaces around a cell, are ignored. The first mistake that's found stops the run before any builder starts.
+- A column that's needed can't be there twice, though other columns may share a heading.
+- A file that has spaces outside a cell's quotes has to keep each row on one line, so that stray quotes can't swallow a row.
 - `--out` can't be one of the input files.
 - A row has at most one duty on each day. Every week is 10,080 minutes long, so clock changes aren't allowed for.
 - A depot's rows always form a single link, even where two separate links would take one row fewer.

@@ -222,9 +222,34 @@ fn parse_rows<Row: csv.Csv + Owned>(text: Str) -> List<(Size, Row)> {
 
 fn column_name(heading: Str) -> Text { heading.trim().lower_ascii() }
 
+// Rewrites what the csv library's reader would refuse, but that's to be ignored here. Line
+// numbers stay the same.
+fn tidied(text: Str, needed: [Text]) -> Text {
+  number_other_columns(trim_around_quotes(text), needed)
+}
+
+fn trim_around_quotes(text: Str) -> Text {
+  trimmed = csv.repair(text, ',', csv.Leniency { trim_around_quotes: true })
+  if trimmed == text { return trimmed }
+
+  // This file was typed by hand, so a cell of several lines is likelier to come from stray quotes,
+  // such as ditto marks. They'd swallow the rows between them.
+  var reader = csv.reader(trimmed, ',')
+  while reader.next() {
+    if reader.row.any(cell => cell.has('\n')) {
+      fail invalid(
+        reader.line,
+        "a cell can't run over several lines in a file that has spaces around quotes",
+      )
+    }
+  }
+
+  trimmed
+}
+
 // The reader refuses any repeated heading, so the columns that aren't needed are numbered. Their
 // headings are kept after the number, since a line break in one counts toward the line numbers.
-fn tidied(text: Str, needed: [Text]) -> Text {
+fn number_other_columns(text: Str, needed: [Text]) -> Text {
   var header = csv.reader(text, ','), changes = List<csv.Change>()
   if not header.next() { return text }
   for column, heading in header.row {

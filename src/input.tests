@@ -56,6 +56,14 @@ test "spaces around a cell are ignored, even if it's in quotes" {
     == [Depot { name: "Ashford, Kent", crews: 3, min_rest: 720 }]
 }
 
+test "ditto marks after spaces don't swallow a row" {
+  expect parse_depots(
+    "depot, crews, min_rest, note\nDeal, 1, 720, \"\nDover, 1, 720, \"\n"
+  ) fails InvalidInput {
+    message: "a cell can't run over several lines in a file that has spaces around quotes, on line 2",
+  }
+}
+
 data Line { is_at_dover: Bool, day: Day, sign_on: SignOn, length: Length }
 type Length = Int where 1 <= it <= 1441
 
