@@ -5,6 +5,11 @@
 - **Are rest days required?** The spec asks only for the minimum rest between duties, and the link has as few rows as that allows. So a row may have seven duties. There's no limit on weekly hours or on days worked in a run.
 - **Does the minimum rest apply across a rest day?** The spec speaks of consecutive days. Here it applies between any two duties, since a late sign-off and a long minimum can reach past a rest day.
 - **What about a failed depot's duties?** "Every duty appears in exactly one link" can't hold for a depot that contributes no links. Its duties are in none, and the summary says so. Nobody knows how many crews it needs, so it neither lends nor borrows.
+- **Should a run with failed builders replace the old roster?** It does, with exit code 1. So a mistyped `--builder` leaves only a header where the last roster was. It could keep the old file when every builder fails.
+- **Should another builder's extra rows count toward loans?** They do. A depot with one duty and a link padded to four rows borrows first, and can leave another depot short. Such a link could be refused, or flagged in the summary.
+- **Should the rest allow for clock changes?** It doesn't, so on the night that the clocks go forward, a rest can be an hour below the minimum.
+- **Should doubtful input be refused?** These are all read without a warning: times such as `0600,1400`, which count as minutes; a file that was cut off inside its last number; and a lone `"` in a notes column, which pairs with the next one and takes the rows up to it as part of the note. Refusing them would also refuse leading zeros, a file with no last line ending, and notes of several lines.
+- **Is the roster opened in a spreadsheet?** Names are written as they are, so a spreadsheet may show `007` as 7, `1E05` as a number or `1-2` as a date. Marking them with a `'` would change them for other readers.
 
 ## Rules that must always hold
 1. A driver always gets the depot's minimum rest between signing off and next signing on, even from the last row back to the first.
@@ -20,14 +25,15 @@
 - Input columns may come in any order and case. Other columns, and spaces around a cell, are ignored. The first mistake that's found stops the run before any builder starts.
 - A column that's needed can't be there twice, though other columns may share a heading.
 - A file that has spaces outside a cell's quotes has to keep each row on one line, so that stray quotes can't swallow a row.
-- `--out` can't be one of the input files.
-- A row has at most one duty on each day. Every week is 10,080 minutes long, so clock changes aren't allowed for.
+- `--out` can't be the depots file or the duties file. Any other file there is replaced, even the builder.
+- A row has at most one duty on each day. Every week is 10,080 minutes long.
 - A depot's rows always form a single link, even where two separate links would take one row fewer.
 - The built-in builder crashes, and so fails its depot, rather than give a link with more rows than it needs. Another builder's link may have extra rows, and each takes a crew.
 - A depot with no duties has no rows, and all of its crews are spare.
 - The depot that's shortest borrows first, from the one with most to spare, and a tie goes to the one that's listed first. A loan may cover only part of a shortage.
 - Loans are only proposed. They're in the summary, and don't change the roster.
 - A builder also fails if it can't be started, gives an unreadable or invalid link, leaves a process running, or prints more than 1 MiB plus 1 KiB for each duty. What it writes to standard error is passed on.
+- All the builders start at once, and each takes about five open files. Past the system's hard limit on those, the remaining depots fail, which is at about 200 depots for a limit of 1,024.
 - A builder that runs past the time limit is killed at once, with whatever it started.
 - Failed depots are also named on standard error, before the roster is saved.
 - The roster is replaced even if builders failed, and has only its header if they all did.

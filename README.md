@@ -26,7 +26,7 @@ That writes the roster and prints a summary. A depot needs one crew for each row
 | 3 | The roster or the summary couldn't be written |
 
 ## The files
-All three are CSV, with a header. Times are in minutes.
+All three are CSV in UTF-8, with a header. Times are in minutes.
 
 | File | Columns |
 |-|-|
@@ -54,10 +54,10 @@ These are **proved**, from the input files to the output:
 
 | What's proved | Where the proof stops |
 |-|-|
-| The builders are run for the depots file's depots, with their crews and minimum rest. Each row of the duties file reaches the depot that it names, once, with its name, day and times unchanged, and no two depots share a duty. A row that can be read is refused only for a repeated name, an unknown depot or a sign-off that isn't after its sign-on. | As many rows are read as the file has, but turning a row's cells into names and numbers is only tested. So is which names count as the same. |
+| The builders are run for the depots file's depots, with their crews and minimum rest. Each row of the duties file reaches the depot that it names, once, with its name, day and times unchanged, and no two depots share a duty. A row that can be read is refused only for a repeated name, an unknown depot or a sign-off that isn't after its sign-on. | It starts from the file's rows. Which files can be read is only tested, as are ignoring spaces and other columns, turning cells into names and numbers, and which names count as the same. |
 | A builder is sent only its own depot. The depot gets a link exactly when that builder ended by itself with exit code 0, left nothing running, and printed a valid link within the size limit. It's the link that was printed. So nothing from a builder that crashed or timed out is merged. | It starts from what the `children` library reports of each builder's output and ending. The reason that's given for a failure is only tested. |
 | A lender keeps a crew for every row of its own link. No depot borrows more than it lacks, and none is left short while another has a crew to spare. A failed depot neither lends nor borrows. | The order of the loans is proved from each depot's number of spare crews, and is only tested for a whole roster. |
-| The text that's saved to `--out` reads back as a header and the rows of those links, in order, with nothing else. No cell of it would run as a formula. | It ends where that text is handed to `io.save`. |
+| The text that's saved to `--out` reads back as a header and the rows of those links, in order, with nothing else. No cell of it would run as a formula. | It ends where that text is handed to `io.save`. A name that looks like a number or a phone number, such as `-5`, doesn't count as a formula. |
 | A run that finishes has saved the roster and printed the summary. The summary has each depot's figures, lists exactly those loans, and names every failed depot. | The table's cells are proved, but lining them up in columns is only tested. |
 
 These are **only tested**:
@@ -66,4 +66,4 @@ These are **only tested**:
 - The exit codes, the messages on standard error, and that `--out` can't be an input file.
 - A kill, a power cut or a failing disk leaves the old roster or the new one.
 
-200 depots with 200,000 duties take about half a second, and 65 MB in the largest process.
+200 depots with 200,000 duties take under a second, and 65 MB in the largest process.
