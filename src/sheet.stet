@@ -75,8 +75,6 @@ fn to_csv(lines: [List<Text>]) -> Text {
 
     spec start = writer.pending_text()
     for column, cell in line {
-      invariant writer.escapes_formulas() and writer.separator_byte() == ','
-
       spec before = writer
       writer.write_cell(cell)
       proof csv.started_row_grows(writer, before, start, line, column)
