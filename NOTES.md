@@ -1,15 +1,8 @@
 # Notes
 
 ## Open questions about the spec
-- **What is a "spare link"?** The spec gives each depot one link, but also speaks of depots with spare links. Here a depot has one link, and needs one crew for each of its rows. Any crews beyond that are spare.
-- **Are rest days required?** The spec asks only for the minimum rest between duties, and the link has as few rows as that allows. So a row may have seven duties. There's no limit on weekly hours or on days worked in a run.
-- **Does the minimum rest apply across a rest day?** The spec speaks of consecutive days. Here it applies between any two duties, since a late sign-off and a long minimum can reach past a rest day.
-- **What about a failed depot's duties?** "Every duty appears in exactly one link" can't hold for a depot that contributes no links. Its duties are in none, and the summary says so. Nobody knows how many crews it needs, so it neither lends nor borrows.
 - **Should a run with failed builders replace the old roster?** It does, with exit code 1. So a mistyped `--builder` leaves only a header where the last roster was. It could keep the old file when every builder fails.
-- **Should another builder's extra rows count toward loans?** They do. A depot with one duty and a link padded to four rows borrows first, and can leave another depot short. Such a link could be refused, or flagged in the summary.
-- **Should the rest allow for clock changes?** It doesn't, so on the night that the clocks go forward, a rest can be an hour below the minimum.
 - **Should doubtful input be refused?** These are all read without a warning: times such as `0600,1400`, which count as minutes; a file that was cut off inside its last number; and a lone `"` in a notes column, which pairs with the next one and takes the rows up to it as part of the note. Refusing them would also refuse leading zeros, a file with no last line ending, and notes of several lines.
-- **Is the roster opened in a spreadsheet?** Names are written as they are, so a spreadsheet may show `007` as 7, `1E05` as a number or `1-2` as a date. Marking them with a `'` would change them for other readers.
 
 ## Rules that must always hold
 1. A driver always gets the depot's minimum rest between signing off and next signing on, even from the last row back to the first.
@@ -27,8 +20,13 @@
 - A file that has spaces outside a cell's quotes has to keep each row on one line, so that stray quotes can't swallow a row.
 - `--out` can't be the depots file or the duties file. Any other file there is replaced, even the builder.
 - A row has at most one duty on each day. Every week is 10,080 minutes long.
+- The minimum rest applies between any two duties, even across rest days.
+- For now, rest days aren't required, and there's no limit on weekly hours or on days worked in a run. A row may have seven duties.
 - A depot's rows always form a single link, even where two separate links would take one row fewer.
-- The built-in builder crashes, and so fails its depot, rather than give a link with more rows than it needs. Another builder's link may have extra rows, and each takes a crew.
+- The built-in builder crashes, and so fails its depot, rather than give a link with more rows than it needs.
+- Each row of another builder's link takes a crew, padded or not, and so counts toward loans.
+- A depot's spare crews are those beyond the rows of its one link.
+- A failed depot neither lends nor borrows, and its duties are in no link.
 - A depot with no duties has no rows, and all of its crews are spare.
 - The depot that's shortest borrows first, from the one with most to spare, and a tie goes to the one that's listed first. A loan may cover only part of a shortage.
 - Loans are only proposed. They're in the summary, and don't change the roster.
@@ -37,4 +35,5 @@
 - A builder that runs past the time limit is killed at once, with whatever it started.
 - Failed depots are also named on standard error, before the roster is saved.
 - The roster is replaced even if builders failed, and has only its header if they all did.
-- The roster and the summary list depots in the order of the depots file. In the roster, a name that a spreadsheet would run as a formula gets a `'` in front.
+- The roster and the summary list depots in the order of the depots file.
+- Names are written as they are, except that in the roster, one that a spreadsheet would run as a formula gets a `'` in front.

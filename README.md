@@ -36,6 +36,12 @@ All three are CSV in UTF-8, with a header. Times are in minutes.
 
 Both of a duty's times count from the midnight that begins its day, so 22:00 to 06:00 is `1320,1800`.
 
+## Limits
+- `1000,1800` can't be told from minutes, so it's read as 16:40 to 06:00. The same goes for any clock time with no 0 in front, such as `800`.
+- A file that was cut off inside its last number can't be detected.
+- Clock changes aren't allowed for. On the night that the clocks go forward, a rest can be an hour below the minimum.
+- A spreadsheet that opens the roster may alter a name such as `007`, `1E05` or `1-2`.
+
 ## Using another builder
 `--builder PROGRAM` runs that program for each depot in place of the built-in one, which is `roster link`. A builder reads its depot as JSON, prints the link's rows and exits with 0. A row has seven days from Monday, each a position in `duties`, or null for a rest day.
 
