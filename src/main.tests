@@ -96,6 +96,32 @@ test "bad input is refused, and changes nothing" with scenarios {
   })
 }
 
+test "ditto marks are refused in either file, before any builder starts" with scenarios {
+  duties = """
+    duty,depot,day,sign_on,sign_off,note
+    R1,Rye,mon,360,840,Route learning
+    R2,Rye,mon,400,880,"
+    R3,Rye,mon,420,900,"
+
+    """
+  with_tool(() => {
+    write_file("depots.csv", "depot,crews,min_rest\nRye,3,720\n")
+    write_file("duties.csv", duties)
+    expect_refusal(
+      plan_command,
+      "duties.csv: a quote isn't closed, on line 3 (a cell can't hold a line break)",
+    )
+
+    write_file("depots.csv", "depot,crews,min_rest,note\nRye,1,720,\"\nDeal,2,720,\"\n")
+    write_file("duties.csv", "duty,depot,day,sign_on,sign_off\nR1,Rye,mon,360,840\n")
+    expect_refusal(
+      plan_command,
+      "depots.csv: a quote isn't closed, on line 2 (a cell can't hold a line break)",
+    )
+    expect Exec.spawn never called
+  })
+}
+
 test "a roster that can't be saved is reported" with scenarios {
   with_tool(() => {
     result = run_command(plan_command.replace("roster.csv", "nowhere/roster.csv"))
