@@ -187,6 +187,11 @@ spec fn row_count(text: Str) -> Int {
 // Returns each row with its line number. The header is checked even if no rows follow it, or an
 // empty duties file would make every crew look spare.
 fn parse_rows<Row: csv.Csv + Owned>(text: Str) -> List<(Size, Row)> {
+  // There's a row for each line of the file as it was given, but for the header and blank lines.
+  claim if succeeds {
+    result.size == text.lines().count(line => not line.is_empty()) - 1
+  }
+
   // No row of the tidied file is skipped, or read twice.
   claim if succeeds {
     tidied(text, csv.column_names<Row>()) returns tidy and result.size == row_count(tidy)

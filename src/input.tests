@@ -139,6 +139,38 @@ test "a file's layout doesn't change what's read from it" (seed: u32) {
   ]
 }
 
+const line_breaks: [Str] = ["\n", "\r\n", "\r", "\n\n"]
+
+test "a line break in any cell is refused, at the line where its row starts" (seed: u32) {
+  var rng = random.new(seed)
+  var grid: List<List<Text>> = [["depot", "note", "crews", "min_rest", "more"]]
+  for number in 0..rng.below(4) { grid.push(["D{number}", "a, b", "1", "720", ""]) }
+
+  (bad_row, bad_column) = (rng.below(grid.size), rng.below(grid[0].size))
+  has_spaced_quotes = rng.below(2) == 0
+  var text = "", bad_line = 0
+  for at, row in grid {
+    text += "\n".repeat(rng.below(3))
+    var cells = row.map(cell => written(cell, has_spaced_quotes, edit rng))
+    if at == bad_row {
+      (cell, line_break) = (row[bad_column], line_breaks[rng.below(line_breaks.size)])
+      cut = rng.below(cell.size + 1)
+      cells[bad_column] =
+        "\"{cell.first_bytes(cut)}{line_break}{cell.last_bytes(cell.size - cut)}\""
+      bad_line = text.count("\n") + 1
+    }
+
+    text += cells.join(",") + if rng.below(2) == 0 { "\r\n" } else { "\n" }
+  }
+
+  _ = parse_depots(text) catch e {
+    expect e.message.contains(", on line {bad_line} (")
+    return
+  }
+
+  panic("the file was accepted")
+}
+
 test "a file with no header is refused" {
   expect read_both(two_depots, "") fails InvalidInput { message: "there's no column named duty" }
 }
