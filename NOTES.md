@@ -2,7 +2,7 @@
 
 ## Open questions about the spec
 - **Should a run with failed builders replace the old roster?** It does, with exit code 1. So a mistyped `--builder` leaves only a header where the last roster was. It could keep the old file when every builder fails.
-- **Should doubtful input be refused?** These are all read without a warning: times such as `0600,1400`, which count as minutes; a file that was cut off inside its last number; and a lone `"` in a notes column, which pairs with the next one and takes the rows up to it as part of the note. Refusing them would also refuse leading zeros, a file with no last line ending, and notes of several lines.
+- **Should doubtful input be refused?** Times such as `0600,1400` are read without a warning, and count as minutes.
 
 ## Rules that must always hold
 1. A driver always gets the depot's minimum rest between signing off and next signing on, even from the last row back to the first.
@@ -11,13 +11,14 @@
 4. Nothing from a builder that crashed or timed out reaches the roster, and its depot is named.
 5. The roster is written only after every builder has exited, and is never left half written.
 6. One builder that hangs or crashes doesn't cost the other depots their links.
+7. Every line of an input file after the header, unless it's blank, is read as one depot or duty, or the run is refused.
 
 ## Other rules
 - A duty is known by its name and its day, across all depots. The same name may be used on other days, but a second one on the same day is refused, even at another depot.
 - Names of depots and duties are compared without regard to case, and can't be blank or hold control characters.
 - Input columns may come in any order and case. Other columns, and spaces around a cell, are ignored. The first mistake that's found stops the run before any builder starts.
 - A column that's needed can't be there twice, though other columns may share a heading.
-- A file that has spaces outside a cell's quotes has to keep each row on one line, so that stray quotes can't swallow a row.
+- A lone CR counts as a line break, so it's refused even between quotes. A line is blank only if it's empty, so one of just spaces or commas is refused.
 - `--out` can't be the depots file or the duties file. Any other file there is replaced, even the builder.
 - A row has at most one duty on each day. Every week is 10,080 minutes long.
 - The minimum rest applies between any two duties, even across rest days.

@@ -26,7 +26,7 @@ That writes the roster and prints a summary. A depot needs one crew for each row
 | 3 | The roster or the summary couldn't be written |
 
 ## The files
-All three are CSV in UTF-8, with a header. Times are in minutes.
+All three are CSV in UTF-8, with a header. Times are in minutes. Every row, the header too, is on one line: a cell that holds a line break is refused, in any column. Blank lines are skipped.
 
 | File | Columns |
 |-|-|

@@ -1,5 +1,6 @@
 // Reads the planners' two CSV files.
 import csv
+import system
 import unicode
 import ./depots { Day, Depot, Duty, Name, Rest, SignOff, SignOn }
 
@@ -179,10 +180,10 @@ pub fn add_duties(edit all_depots: [Depot], text: Str) {
   }
 }
 
-// How many rows follow the header.
-spec fn row_count(text: Str) -> Int {
-  max(csv.table_of(csv.without_bom(text, true), ',').size - 1, 0)
-}
+// A line of a file, without its ending. They're numbered from 1.
+data Line { number: Size, text: Str }
+
+const leniency = csv.Leniency { trim_around_quotes: true }
 
 // Returns each row with its line number. The header is checked even if no rows follow it, or an
 // empty duties file would make every crew look spare.
@@ -192,81 +193,73 @@ fn parse_rows<Row: csv.Csv + Owned>(text: Str) -> List<(Size, Row)> {
     result.size == text.lines().count(line => not line.is_empty()) - 1
   }
 
-  // No row of the tidied file is skipped, or read twice.
-  claim if succeeds {
-    tidied(text, csv.column_names<Row>()) returns tidy and result.size == row_count(tidy)
-  }
-
-  var rows = List<(Size, Row)>()
-  {
-    tidy = tidied(text, csv.column_names<Row>())
-    var reader = csv.named_reader(tidy, ',')
-    proof csv.table_splits_at_first_record(reader.names, csv.without_bom(tidy, true), ',')
-    reader.rename_columns(column_name)
-    for column in csv.column_names<Row>() {
-      if not reader.names.has(column) {
-        fail InvalidInput { message: "there's no column named {column}" }
-      }
-    }
-
-    while reader.next() {
-      invariant rows.size + csv.table_of(reader.remaining(), ',').size == row_count(tidy)
-
-      rows.push((reader.line, reader.decode<Row>(csv.RecordOptions { trim_cells: true })))
-    }
-  } catch e {
-    fail match e {
-      InvalidInput(problem) => problem
-      csv.ParseError(problem) => InvalidInput { message: "{problem}" }
-      csv.RecordError(problem) => InvalidInput { message: "{problem}" }
-    }
-  }
-
+  needed = csv.column_names<Row>()
+  lines = filled_lines(text)
+  header = lines.first() else fail no_column(needed[0])
+  var reader = reader_for(header, needed), rows = List<(Size, Row)>()
+  for line in lines[1..] { rows.push((line.number, parse_row<Row>(edit reader, line))) }
   rows
 }
 
-fn column_name(heading: Str) -> Text { heading.trim().lower_ascii() }
+// The lines that aren't blank.
+fn filled_lines(text: Str) -> List<Line> {
+  var lines = List<Line>()
+  for at, content in text.lines() {
+    if not content.is_empty() { lines.push(Line { number: at + 1, text: content }) }
+  }
 
-// Rewrites what the csv library's reader would refuse, but that's to be ignored here. Line
-// numbers stay the same.
-fn tidied(text: Str, needed: [Text]) -> Text {
-  number_other_columns(trim_around_quotes(text), needed)
+  lines
 }
 
-fn trim_around_quotes(text: Str) -> Text {
-  trimmed = csv.repair(text, ',', csv.Leniency { trim_around_quotes: true })
-  if trimmed == text { return trimmed }
+// Returns a reader for the lines that follow this header.
+fn reader_for(header: Line, needed: [Text]) -> csv.LineReader {
+  refuse_lone_cr(header)
+  repaired = csv.repair(header.text, ',', leniency)
+  var headings = csv.reader_with_blank_lines(repaired, ',')
+  _ = headings.next() catch e { fail malformed(header, e.kind) }
 
-  // This file was typed by hand, so a cell of several lines is likelier to come from stray quotes,
-  // such as ditto marks. They'd swallow the rows between them.
-  var reader = csv.reader(trimmed, ',')
-  while reader.next() {
-    if reader.row.any(cell => cell.has('\n')) {
-      fail invalid(
-        reader.line,
-        "a cell can't run over several lines in a file that has spaces around quotes",
-      )
-    }
+  // The reader refuses any repeated name, so the columns that aren't needed get a number for one.
+  names = List.filled_by(headings.row.size, column => {
+    name = headings.row[column].trim().lower_ascii()
+    if needed.has(name) { name } else { "{column}" }
+  })
+
+  var reader = csv.named_line_reader_with(csv.Options { leniency, max_row_bytes: system.no_limit })
+  if reader.add_line(names.join(",")) is :invalid(kind) { fail malformed(header, kind) }
+  for column in needed {
+    if not names.has(column) { fail no_column(column) }
   }
 
-  trimmed
+  reader
 }
 
-// The reader refuses any repeated heading, so the columns that aren't needed are numbered. Their
-// headings are kept after the number, since a line break in one counts toward the line numbers.
-fn number_other_columns(text: Str, needed: [Text]) -> Text {
-  var header = csv.reader(text, ','), changes = List<csv.Change>()
-  if not header.next() { return text }
-  for column, heading in header.row {
-    if not needed.has(column_name(heading)) {
-      changes.push(:set(header.row_number, column, "{column} {heading}"))
-    }
+fn parse_row<Row: csv.Csv + Owned>(edit reader: csv.LineReader, line: Line) -> Row {
+  refuse_lone_cr(line)
+  match reader.add_line(line.text) {
+    :row => {}
+    :need_input => fail malformed(line, :unclosed_quote)
+    :invalid(kind) => fail malformed(line, kind)
   }
 
-  if changes.is_empty() { return text }
-  csv.with_changes(text, csv.Writer.for_programs(','), changes) catch csv.MissingRow(_) {
-    panic("the header is a row")
+  reader.decode<Row>(csv.RecordOptions { trim_cells: true }) catch e {
+    // The reader's own count leaves out the blank lines.
+    fail InvalidInput { message: "{csv.RecordError { ..e, line: line.number }}" }
   }
+}
+
+// The csv library allows a lone CR between quotes, but an editor may show it as a line break.
+fn refuse_lone_cr(line: Line) {
+  if line.text.has('\r') { fail malformed(line, :bare_cr) }
+}
+
+fn no_column(name: Str) -> InvalidInput {
+  InvalidInput { message: "there's no column named {name}" }
+}
+
+fn malformed(line: Line, kind: csv.ErrorKind) -> InvalidInput {
+  problem = csv.ParseError { line: line.number, kind }
+  hint = if kind is :unclosed_quote { " (a cell can't hold a line break)" } else { "" }
+  InvalidInput { message: "{problem}{hint}" }
 }
 
 fn invalid(line: Size, reason: Str) -> InvalidInput {

@@ -45,10 +45,21 @@ test "a column that's needed can't be there twice" {
   }
 }
 
-test "blank lines and a heading of two lines count toward a mistake's line number" {
-  expect parse_depots(
-    "\n\"last\nnote\",depot,crews,min_rest\n,Dover,1,720\n,dover,1,720\n"
-  ) fails InvalidInput { message: "depot dover is listed twice, on line 5" }
+test "blank lines count toward a mistake's line number" {
+  start = "\nnote,depot,crews,min_rest\n,Dover,1,720\r\n\r\n"
+  expect parse_depots("{start},dover,1,720\n") fails InvalidInput {
+    message: "depot dover is listed twice, on line 5",
+  }
+
+  expect parse_depots("{start},Deal,1,10081\n") fails InvalidInput {
+    message: "min_rest: must be 0 to 10080, on line 5",
+  }
+}
+
+test "a heading of two lines is refused" {
+  expect parse_depots("\n\"last\nnote\",depot,crews,min_rest\n,Dover,1,720\n") fails InvalidInput {
+    message: "a quote isn't closed, on line 2 (a cell can't hold a line break)",
+  }
 }
 
 test "spaces around a cell are ignored, even if it's in quotes" {
@@ -60,15 +71,18 @@ test "ditto marks after spaces don't swallow a row" {
   expect parse_depots(
     "depot, crews, min_rest, note\nDeal, 1, 720, \"\nDover, 1, 720, \"\n"
   ) fails InvalidInput {
-    message: "a cell can't run over several lines in a file that has spaces around quotes, on line 2",
+    message: "a quote isn't closed, on line 2 (a cell can't hold a line break)",
   }
 }
 
-data Line { is_at_dover: Bool, day: Day, sign_on: SignOn, length: Length }
+data DrawnDuty { is_at_dover: Bool, day: Day, sign_on: SignOn, length: Length }
 type Length = Int where 1 <= it <= 1441
 
 // The claims begin with the rows that the csv library decodes, so this covers the step before them.
-test "each cell reaches its own field, in any order of columns" (lines: List<Line>, seed: u32) {
+test "each cell reaches its own field, in any order of columns" (
+  lines: List<DrawnDuty>,
+  seed: u32,
+) {
   var order: List<Size> = [0, 1, 2, 3, 4], rng = random.new(seed)
   rng.shuffle(edit order)
 
@@ -89,7 +103,7 @@ test "each cell reaches its own field, in any order of columns" (lines: List<Lin
 
 // Most of these are alike in some way, and some look like a column that's needed.
 const other_cells: [Str] = [
-  "", " ", "note", "Note", "note ", "1", "1 note", "days", "a, \"b\"", "a,\n \"b\" \n",
+  "", " ", "note", "Note", "note ", "1", "1 note", "days", "a, \"b\"", "a, \"b\" ",
 ]
 
 const spaces: [Str] = ["", "", " ", " \t"]
@@ -102,23 +116,21 @@ fn disguised(rows: [List<Text>], edit rng: random.Rng) -> Text {
     for edit row in grid { row.insert(column, other_cells[rng.below(other_cells.size)]) }
   }
 
-  // A file with spaces around its quotes has to have each row on one line.
-  has_spaced_quotes = grid.all(row => row.all(cell => not cell.has('\n')))
   var text: Text = if rng.below(2) == 0 { "\u{feff}" } else { "" }
   for row in grid {
-    text += row.map(cell => written(cell, has_spaced_quotes, edit rng)).join(",")
+    text += row.map(cell => written(cell, edit rng)).join(",")
     text += if rng.below(2) == 0 { "\r\n" } else { "\n" }
   }
 
   text
 }
 
-fn written(cell: Str, has_spaced_quotes: Bool, edit rng: random.Rng) -> Text {
+fn written(cell: Str, edit rng: random.Rng) -> Text {
   (before, after) = (spaces[rng.below(spaces.size)], spaces[rng.below(spaces.size)])
   if not cell.has(',') and rng.below(2) == 0 { return "{before}{cell}{after}" }
 
   quoted = "\"{cell.replace("\"", "\"\"")}\""
-  if has_spaced_quotes { "{before}{quoted}{after}" } else { quoted }
+  "{before}{quoted}{after}"
 }
 
 // The claims say nothing of a file that can't be read, so they'd allow any file to be refused.
@@ -139,7 +151,7 @@ test "a file's layout doesn't change what's read from it" (seed: u32) {
   ]
 }
 
-const line_breaks: [Str] = ["\n", "\r\n", "\r", "\n\n"]
+const line_breaks: [Str] = ["\n", "\r\n", "\r", "\n\n", "\n \r "]
 
 test "a line break in any cell is refused, at the line where its row starts" (seed: u32) {
   var rng = random.new(seed)
@@ -147,11 +159,10 @@ test "a line break in any cell is refused, at the line where its row starts" (se
   for number in 0..rng.below(4) { grid.push(["D{number}", "a, b", "1", "720", ""]) }
 
   (bad_row, bad_column) = (rng.below(grid.size), rng.below(grid[0].size))
-  has_spaced_quotes = rng.below(2) == 0
   var text = "", bad_line = 0
   for at, row in grid {
     text += "\n".repeat(rng.below(3))
-    var cells = row.map(cell => written(cell, has_spaced_quotes, edit rng))
+    var cells = row.map(cell => written(cell, edit rng))
     if at == bad_row {
       (cell, line_break) = (row[bad_column], line_breaks[rng.below(line_breaks.size)])
       cut = rng.below(cell.size + 1)
