@@ -122,6 +122,37 @@ test "ditto marks are refused in either file, before any builder starts" with sc
   })
 }
 
+test "clock times are refused in either file" with scenarios {
+  weekdays: [Str] = ["mon", "tue", "wed", "thu", "fri"]
+  duties = weekdays.map(day => "R1,Rye,{day},0800,1600\n").join("")
+  problem = "can't start with 0, on line 2 (times are in minutes, so 08:00 is 480)"
+  with_tool(() => {
+    write_file("depots.csv", "depot,crews,min_rest\nRye,1,720\n")
+    write_file("duties.csv", "duty,depot,day,sign_on,sign_off\n{duties}")
+    expect_refusal(plan_command, "duties.csv: sign_on: {problem}")
+
+    write_file("depots.csv", "depot,crews,min_rest\nRye,1,0930\n")
+    write_file("duties.csv", "duty,depot,day,sign_on,sign_off\nR1,Rye,mon,360,840\n")
+    expect_refusal(plan_command, "depots.csv: min_rest: {problem}")
+  })
+}
+
+test "a time may be a plain 0, and other columns may start with one" with scenarios {
+  duties = "duty,depot,day,sign_on,sign_off,note\r\n"
+    + "007,Rye,mon,0,480,\"Shed, then \"\"A\"\" road\"\r\n\r\n008,Rye,tue,60,540,0600"
+  summary = """
+    Depot  Duties  Crews  Rows  Lends  Borrows  Result
+    Rye         2      1     1      0        0  covered
+
+    """
+  with_tool(() => {
+    write_file("depots.csv", "depot,crews,min_rest\nRye,01,0\n")
+    write_file("duties.csv", duties)
+    expect run_command(plan_command) == CommandResult { stdout: summary }
+    expect read_file("roster.csv") == header + "Rye,1,007,008,,,,,\n"
+  })
+}
+
 test "a roster that can't be saved is reported" with scenarios {
   with_tool(() => {
     result = run_command(plan_command.replace("roster.csv", "nowhere/roster.csv"))
