@@ -182,6 +182,46 @@ test "a line break in any cell is refused, at the line where its row starts" (se
   panic("the file was accepted")
 }
 
+// The csv library reads all of these forms as whole numbers.
+test "a time is read as minutes, unless it's written with a 0 in front" (
+  minutes: SignOn,
+  seed: u32,
+) {
+  column: Str = each("min_rest", "sign_on", "sign_off")
+  (sign, zeros, fraction) = (each("", "+"), each("", "0", "00"), each("", ".0"))
+  var times = Map.of_pairs([("min_rest", 720), ("sign_on", 0), ("sign_off", 1440)])
+  times[column] = if column == "sign_off" { minutes + 1 } else { minutes }
+
+  var cells = Map<Text, Text>(), rng = random.new(seed)
+  for name, time in times {
+    cells[name] = if name == column { "{sign}{zeros}{time}{fraction}" } else { "{time}" }
+  }
+
+  // Each file also has the other's time column, which is one to ignore there.
+  depots_text = disguised(
+    [["depot", "crews", "Min_Rest", "sign_on"], ["007", "01", cells["min_rest"], "0600"]],
+    edit rng,
+  )
+  duties_text = disguised(
+    [
+      ["duty", "depot", "day", "SIGN_ON", "sign_off", "min_rest"],
+      ["0800", "007", "mon", cells["sign_on"], cells["sign_off"], "0600"],
+    ],
+    edit rng,
+  )
+  is_plain = zeros == "" and (times[column] > 0 or fraction == "")
+  found = read_both(depots_text, duties_text) catch e {
+    expect not is_plain
+    expect e.message
+      == "{column}: can't start with 0, on line 2 (times are in minutes, so 08:00 is 480)"
+    return
+  }
+
+  duty = Duty { name: "0800", day: :mon, sign_on: times["sign_on"], sign_off: times["sign_off"] }
+  expect is_plain
+  expect found == [Depot { name: "007", crews: 1, min_rest: times["min_rest"], duties: [duty] }]
+}
+
 test "a file with no header is refused" {
   expect read_both(two_depots, "") fails InvalidInput { message: "there's no column named duty" }
 }
