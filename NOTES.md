@@ -2,7 +2,7 @@
 
 ## Open questions about the spec
 - **Should a run with failed builders replace the old roster?** It does, with exit code 1. So a mistyped `--builder` leaves only a header where the last roster was. It could keep the old file when every builder fails.
-- **Should doubtful input be refused?** Times such as `0600,1400` are read without a warning, and count as minutes.
+- **Should a time with a decimal point be refused?** `8.00,16.00` is read as 8 to 16 minutes past midnight, without a warning. Refusing it would also refuse a spreadsheet's `360.0`.
 
 ## Rules that must always hold
 1. A driver always gets the depot's minimum rest between signing off and next signing on, even from the last row back to the first.
@@ -19,6 +19,7 @@
 - Input columns may come in any order and case. Other columns, and spaces around a cell, are ignored. The first mistake that's found stops the run before any builder starts.
 - A column that's needed can't be there twice, though other columns may share a heading.
 - A lone CR counts as a line break, so it's refused even between quotes. A line is blank only if it's empty, so one of just spaces or commas is refused.
+- The rule against a 0 in front of a time looks at just its digits, so `+0800`, `00` and `0.0` are refused too. `roster link` has no such rule.
 - `--out` can't be the depots file or the duties file. Any other file there is replaced, even the builder.
 - A row has at most one duty on each day. Every week is 10,080 minutes long.
 - The minimum rest applies between any two duties, even across rest days.

@@ -34,10 +34,10 @@ All three are CSV in UTF-8, with a header. Times are in minutes. Every row, the 
 | Duties | `duty`, `depot`, `day` (`mon` to `sun`), `sign_on` (0 to 1439), `sign_off` (after `sign_on`, and at most 2880) |
 | Roster | `depot`, `row`, and `mon` to `sun`, each a duty's name or empty for a rest day |
 
-Both of a duty's times count from the midnight that begins its day, so 22:00 to 06:00 is `1320,1800`.
+Both of a duty's times count from the midnight that begins its day, so 22:00 to 06:00 is `1320,1800`. A `sign_on`, `sign_off` or `min_rest` of two or more digits can't start with 0, so a clock time such as `0800` is refused.
 
 ## Limits
-- `1000,1800` can't be told from minutes, so it's read as 16:40 to 06:00. The same goes for any clock time with no 0 in front, such as `800`.
+- `1000,1800` can't be told from minutes, so it's read as 16:40 to 06:00. The same goes for any clock time with no 0 in front, such as `800` or `8.00`.
 - A file that was cut off inside its last number can't be detected.
 - Clock changes aren't allowed for. On the night that the clocks go forward, a rest can be an hour below the minimum.
 - A spreadsheet that opens the roster may alter a name such as `007`, `1E05` or `1-2`.

@@ -10,6 +10,8 @@ data DutyRow { duty: Name, depot: Name, day: Day, sign_on: SignOn, sign_off: Sig
 DepotRow is csv.Csv
 DutyRow is csv.Csv
 
+const time_columns: [Str] = ["min_rest", "sign_on", "sign_off"]
+
 pub data InvalidInput { message: Text }
 
 spec fn is_same_name(a: Str, b: Str) -> Bool { unicode.name_key(a) == unicode.name_key(b) }
@@ -241,10 +243,26 @@ fn parse_row<Row: csv.Csv + Owned>(edit reader: csv.LineReader, line: Line) -> R
     :invalid(kind) => fail malformed(line, kind)
   }
 
+  refuse_clock_times(reader, line)
   reader.decode<Row>(csv.RecordOptions { trim_cells: true }) catch e {
     // The reader's own count leaves out the blank lines.
     fail InvalidInput { message: "{csv.RecordError { ..e, line: line.number }}" }
   }
+}
+
+// 0800 would be read as 800 minutes, though whoever wrote it meant 08:00.
+fn refuse_clock_times(reader: csv.LineReader, line: Line) {
+  for column in time_columns {
+    if reader.get(column) is some(cell) and has_leading_zero(cell) {
+      problem = invalid(line.number, "{column}: can't start with 0")
+      fail InvalidInput { message: "{problem.message} (times are in minutes, so 08:00 is 480)" }
+    }
+  }
+}
+
+// This looks at just the digits, since a number may have spaces or a sign before them.
+fn has_leading_zero(cell: [u8]) -> Bool {
+  cell.first_where(byte => byte.is_digit()) is some('0') and cell.count(byte => byte.is_digit()) > 1
 }
 
 // The csv library allows a lone CR between quotes, but an editor may show it as a line break.

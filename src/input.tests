@@ -244,5 +244,6 @@ test duties_problem {
   "D1,Dover,mon,60,60"                          => "sign_off has to be after sign_on (add 1440 for the next day), on line 2"
   "D1,Dover,mon,1440,1500"                      => "sign_on: must be 0 to 1439, on line 2"
   "D1,Dover,mon,0,2881"                         => "sign_off: must be 0 to 2880, on line 2"
+  "D1,Dover,mon,0,08:00"                        => "sign_off: can't start with 0, on line 2 (times are in minutes, so 08:00 is 480)"
   "D1,Dover,moon,0,60"                          => "day: must be one of the allowed values (mon, tue, wed, thu, fri, sat, sun), on line 2"
 }
