@@ -71,6 +71,53 @@ test "--builder chooses the program, and --time-limit how long it gets" with sce
   })
 }
 
+test "if every builder fails, the roster isn't replaced or created" with scenarios {
+  summary = """
+    Depot  Duties  Crews  Rows  Lends  Borrows  Result
+    Rye         1      1     -      -        -  builder failed
+    Deal        0      2     -      -        -  builder failed
+
+    Failed, and left out of the roster:
+      Rye: its builder couldn't be started: no such file or folder
+      Deal: its builder couldn't be started: no such file or folder
+
+    """
+  stderr = """
+    roster: the builder failed for Rye, Deal
+    roster: every builder failed, so nothing was written
+
+    """
+  files: [(Str, [u8])] = [
+    ("depots.csv", "depot,crews,min_rest\nRye,1,720\nDeal,2,720\n"),
+    ("duties.csv", "duty,depot,day,sign_on,sign_off\nR1,Rye,mon,360,840\n"),
+  ]
+  last_roster: Text? = each(header + "Rye,1,R1,,,,,,\n", none)
+  scenarios.run(main, autostart: false, files: files, () => {
+    Exec.only_scripts = true
+    if last_roster is some(text) { write_file("roster.csv", text) }
+    expect run_command("{plan_command} --builder ./nosuch")
+      == CommandResult { exit_code: 1, stdout: summary, stderr }
+    expect read_file("roster.csv") == last_roster
+  })
+}
+
+test "the roster is replaced if only an idle depot's builder succeeds, or there are no depots"
+    with scenarios {
+  with_tool(() => {
+    write_file("duties.csv", "duty,depot,day,sign_on,sign_off\nA1,Ashford,mon,360,840\n")
+    Exec.register_once("/proc/self/exe", Script { steps: [:read_to_end], code: 101 })
+    result = run_command(plan_command)
+    expect result.exit_code == 1 and result.stderr == "roster: the builder failed for Ashford\n"
+    expect read_file("roster.csv") == header
+
+    write_file("roster.csv", "last week's")
+    write_file("depots.csv", "depot,crews,min_rest\n")
+    write_file("duties.csv", "duty,depot,day,sign_on,sign_off\n")
+    expect run_command(plan_command) is CommandResult { exit_code: 0, stderr: "", .. }
+    expect read_file("roster.csv") == header
+  })
+}
+
 fn expect_refusal(command: Str, message: Str) {
   expect run_command(command) == CommandResult { exit_code: 2, stderr: "roster: {message}\n" }
   expect read_file("roster.csv") == "last week's"
