@@ -5,6 +5,7 @@ import io
 import system
 import ./depots { Depot }
 import ./input
+import ./outcomes { Outcome }
 import ./protocol
 import ./report
 import ./rosters { Roster }
@@ -45,6 +46,11 @@ claim before io.save(_, contents, _) {
   any runner.build_links(_, _, _) returned all_outcomes {
     sheet.shows_links(contents, all_outcomes)
   }
+}
+
+// A run in which every builder fails never changes the roster.
+claim before io.save(_, _, _) {
+  any runner.build_links(_, _, _) returned all_outcomes { not have_all_failed(all_outcomes) }
 }
 
 claim before runner.build_links(_, _, _) { not runner.build_links called }
@@ -90,6 +96,10 @@ fn plan(options: Plan) -> Exit {
 
   print(report.summary(roster))
   if failed.is_empty() { :done } else { :builder_failed }
+}
+
+spec fn have_all_failed(all_outcomes: [Outcome]) -> Bool {
+  all_outcomes.size > 0 and every outcome in all_outcomes { outcome is :failed(_, _) }
 }
 
 spec fn is_read_from(depots_file: cli.File, duties_file: cli.File, all_depots: [Depot]) -> Bool {
