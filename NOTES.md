@@ -12,6 +12,7 @@
 5. The roster is written only after every builder has exited, and is never left half written.
 6. One builder that hangs or crashes doesn't cost the other depots their links.
 7. Every line of an input file after the header, unless it's blank, is read as one depot or duty, or the run is refused.
+8. A run in which every builder fails never changes the roster.
 
 ## Other rules
 - A duty is known by its name and its day, across all depots. The same name may be used on other days, but a second one on the same day is refused, even at another depot.
@@ -36,6 +37,6 @@
 - All the builders start at once, and each takes about five open files. Past the system's hard limit on those, the remaining depots fail, which is at about 200 depots for a limit of 1,024.
 - A builder that runs past the time limit is killed at once, with whatever it started.
 - Failed depots are also named on standard error, before the roster is saved.
-- The roster is replaced even if builders failed, and has only its header if they all did.
+- The roster is replaced if any builder succeeds, even for a depot with no duties, or if there are no depots. It may then have only its header.
 - The roster and the summary list depots in the order of the depots file.
 - Names are written as they are, except that in the roster, one that a spreadsheet would run as a formula gets a `'` in front.

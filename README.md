@@ -21,7 +21,7 @@ That writes the roster and prints a summary. A depot needs one crew for each row
 | Exit code | Meaning |
 |-|-|
 | 0 | Every depot has its link, though some may still be short of crews |
-| 1 | A builder failed. The roster has the other depots' links |
+| 1 | A builder failed. The roster has the other depots' links. If every builder failed, nothing was written |
 | 2 | The command line or an input file is wrong. Nothing was written |
 | 3 | The roster or the summary couldn't be written |
 
@@ -64,7 +64,8 @@ These are **proved**, from the input files to the output:
 | A builder is sent only its own depot. The depot gets a link exactly when that builder ended by itself with exit code 0, left nothing running, and printed a valid link within the size limit. It's the link that was printed. So nothing from a builder that crashed or timed out is merged. | It starts from what the `children` library reports of each builder's output and ending. The reason that's given for a failure is only tested. |
 | A lender keeps a crew for every row of its own link. No depot borrows more than it lacks, and none is left short while another has a crew to spare. A failed depot neither lends nor borrows. | The order of the loans is proved from each depot's number of spare crews, and is only tested for a whole roster. |
 | The text that's saved to `--out` reads back as a header and the rows of those links, in order, with nothing else. No cell of it would run as a formula. | It ends where that text is handed to `io.save`. A name that looks like a number or a phone number, such as `-5`, doesn't count as a formula. |
-| A run that finishes has saved the roster and printed the summary. The summary has each depot's figures, lists exactly those loans, and names every failed depot. | The table's cells are proved, but lining them up in columns is only tested. |
+| If there are depots and every builder fails, nothing is saved. Any other run that finishes has saved the roster. | It doesn't cover what a `--builder` program does to files itself. |
+| A run that finishes has printed the summary. The summary has each depot's figures, lists exactly those loans, and names every failed depot. | The table's cells are proved, but lining them up in columns is only tested. |
 
 These are **only tested**:
 - The built-in builder always finds a link that passes both checks. That's tried on generated depots, including ones of 40 to 200 duties, and on one of 100,000. For up to six duties, its rows are also compared with a search of every order.

@@ -63,7 +63,12 @@ fn plan(options: Plan) -> Exit {
   }
 
   claim before io.save(path, _, is_durable) { path == options.out.path() and is_durable }
-  claim if succeeds { io.save returned _ }
+  claim if succeeds {
+    any runner.build_links(_, _, _) returned all_outcomes {
+      have_all_failed(all_outcomes) or io.save returned _
+    }
+  }
+
   claim if succeeds {
     any runner.build_links(_, _, _) returned all_outcomes {
       io.printed() == report.summary(Roster.merge(all_outcomes)).bytes
@@ -90,8 +95,12 @@ fn plan(options: Plan) -> Exit {
     io.print_error("roster: the builder failed for {failed.join(", ")}")
   }
 
-  io.save(options.out.path(), sheet.roster_csv(roster)) catch e {
-    fail Failure { exit: :output_lost, message: "couldn't save the roster: {e}" }
+  if not failed.is_empty() and failed.size == all_depots.size {
+    io.print_error("roster: every builder failed, so nothing was written")
+  } else {
+    io.save(options.out.path(), sheet.roster_csv(roster)) catch e {
+      fail Failure { exit: :output_lost, message: "couldn't save the roster: {e}" }
+    }
   }
 
   print(report.summary(roster))

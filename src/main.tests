@@ -221,14 +221,22 @@ test "link answers one depot's request" with scenarios {
 
 test "the roster is written only after every builder has exited" with scenarios {
   with_tool(() => {
-    // Either one may be the last to end, by itself or at the time limit.
-    for _ in 0..2 {
-      duration = each(1s, 30s, 1h)
-      Exec.register_once("/proc/self/exe", Script { steps: [:read_to_end, :sleep(duration)] })
+    // Either one may be the last to end, by itself or at the time limit, with a link or without.
+    answers: [Str] = [
+      `{"rows":[[0,null,null,null,null,null,null]]}`,
+      `{"rows":[[0,null,null,null,null,null,1],[null,null,null,null,null,null,null]]}`,
+    ]
+    var has_link = false
+    for answer in answers {
+      (duration, output) = (each(1s, 30s, 1h), each(answer, ""))
+      script = Script { steps: [:read_to_end, :sleep(duration), :stdout(output)] }
+      Exec.register_once("/proc/self/exe", script)
+      if duration < 1m and output == answer { has_link = true }
     }
 
     _ = run_command(plan_command)
-    expect Disk.draft.calls.size == 1 and read_file("roster.csv") != "last week's"
+    expect Disk.draft.calls.size == if has_link { 1 } else { 0 }
+    expect (read_file("roster.csv") != "last week's") == has_link
     expect before Disk.draft(_, _, _, _) {
       Exec.has_ended.calls.count(call => call.result == true) == 2
     }
@@ -265,6 +273,7 @@ fn expect_linked_or_named(result: CommandResult) {
   var expected: Text = header
   if not is_named_as_failed(result, "Ashford") { expected += ashford_rows }
   if not is_named_as_failed(result, "Dover") { expected += dover_rows }
+  if expected == header { expected = "last week's" }
 
   saved = read_file("roster.csv")
   if result.exit_code is 0 | 1 {
@@ -272,7 +281,7 @@ fn expect_linked_or_named(result: CommandResult) {
     expect (result.exit_code == 0) == (saved == header + ashford_rows + dover_rows)
   } else if saved != "last week's" and Stderr.write returned :failed(_) {
     // Both the summary and standard error were lost, so there was no way to name a depot.
-    whole_links: [Str] = ["", ashford_rows, dover_rows, ashford_rows + dover_rows]
+    whole_links: [Str] = [ashford_rows, dover_rows, ashford_rows + dover_rows]
     expect whole_links.any(rows => saved == header + rows)
   } else {
     // The command itself failed or was stopped, before or after its save.

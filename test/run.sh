@@ -61,6 +61,11 @@ if kill -0 "$sleeper" 2> /dev/null; then echo "a builder's own child outlived it
 
 plan 1 --builder ./missing
 expect_text out "Ashford: its builder couldn't be started"
+expect_text err 'every builder failed, so nothing was written'
+diff expected roster.csv
+rm roster.csv
+plan 1 --builder ./missing
+test ! -e roster.csv
 
 # Each builder prints a valid answer and exits with 0, but Dover's leaves a process behind.
 cat > builder <<'END'
