@@ -60,7 +60,8 @@ These are **proved**, from the input files to the output:
 
 | What's proved | Where the proof stops |
 |-|-|
-| The builders are run for the depots file's depots, with their crews and minimum rest. Each row of the duties file reaches the depot that it names, once, with its name, day and times unchanged, and no two depots share a duty. A row that can be read is refused only for a repeated name, an unknown depot or a sign-off that isn't after its sign-on. | It starts from the file's rows. Which files can be read is only tested, as are ignoring spaces and other columns, turning cells into names and numbers, and which names count as the same. |
+| Each line of an input file after the header, unless it's blank, is read as exactly one row, in order, or the file is refused. That's about the file as it was given. | Which files can be read is only tested, as is all that happens within a line: splitting it into cells, ignoring spaces and other columns, turning cells into names and numbers, and refusing line breaks and clock times. |
+| The builders are run for the depots file's depots, with their crews and minimum rest. Each row of the duties file reaches the depot that it names, once, with its name, day and times unchanged, and no two depots share a duty. A row that can be read is refused only for a repeated name, an unknown depot or a sign-off that isn't after its sign-on. | It starts from those rows. Which names count as the same is only tested. |
 | A builder is sent only its own depot. The depot gets a link exactly when that builder ended by itself with exit code 0, left nothing running, and printed a valid link within the size limit. It's the link that was printed. So nothing from a builder that crashed or timed out is merged. | It starts from what the `children` library reports of each builder's output and ending. The reason that's given for a failure is only tested. |
 | A lender keeps a crew for every row of its own link. No depot borrows more than it lacks, and none is left short while another has a crew to spare. A failed depot neither lends nor borrows. | The order of the loans is proved from each depot's number of spare crews, and is only tested for a whole roster. |
 | The text that's saved to `--out` reads back as a header and the rows of those links, in order, with nothing else. No cell of it would run as a formula. | It ends where that text is handed to `io.save`. A name that looks like a number or a phone number, such as `-5`, doesn't count as a formula. |

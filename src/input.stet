@@ -185,6 +185,12 @@ pub fn add_duties(edit all_depots: [Depot], text: Str) {
 // A line of a file, without its ending. They're numbered from 1.
 data Line { number: Size, text: Str }
 
+spec fn is_line_of(text: Str, line: Line) -> Bool {
+  1 <= line.number <= text.lines().size
+    and line.text == text.lines()[line.number - 1]
+    and not line.text.is_empty()
+}
+
 const leniency = csv.Leniency { trim_around_quotes: true }
 
 // Returns each row with its line number. The header is checked even if no rows follow it, or an
@@ -195,16 +201,40 @@ fn parse_rows<Row: csv.Csv + Owned>(text: Str) -> List<(Size, Row)> {
     result.size == text.lines().count(line => not line.is_empty()) - 1
   }
 
+  // Each row was read from a line of its own, unchanged, and they're in the file's order.
+  claim if succeeds {
+    every at, (number, row) in result {
+      (at == 0 or result[at - 1].0 < number) and any parse_row<Row>(_, line) returned read_row {
+        line.number == number and is_line_of(text, line) and identical(read_row, row)
+      }
+    }
+  }
+
   needed = csv.column_names<Row>()
   lines = filled_lines(text)
   header = lines.first() else fail no_column(needed[0])
   var reader = reader_for(header, needed), rows = List<(Size, Row)>()
-  for line in lines[1..] { rows.push((line.number, parse_row<Row>(edit reader, line))) }
+  for at, line in lines[1..] {
+    invariant rows.size == at
+    invariant every done, (number, row) in rows {
+      number == lines[done + 1].number and any parse_row<Row>(_, given) returned read_row {
+        given == lines[done + 1] and identical(read_row, row)
+      }
+    }
+
+    rows.push((line.number, parse_row<Row>(edit reader, line)))
+  }
+
   rows
 }
 
 // The lines that aren't blank.
 fn filled_lines(text: Str) -> List<Line> {
+  claim result.size == text.lines().count(line => not line.is_empty())
+  claim every at, line in result {
+    is_line_of(text, line) and (at == 0 or result[at - 1].number < line.number)
+  }
+
   var lines = List<Line>()
   for at, content in text.lines() {
     if not content.is_empty() { lines.push(Line { number: at + 1, text: content }) }

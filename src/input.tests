@@ -222,6 +222,14 @@ test "a time is read as minutes, unless it's written with a 0 in front" (
   expect found == [Depot { name: "007", crews: 1, min_rest: times["min_rest"], duties: [duty] }]
 }
 
+// The claims stop at parse_row, so this covers what it and the csv library make of a line.
+test "no character at the start of a line makes it a comment" {
+  name = "{Char(each(u8('!')..='~'))}2"
+  cell = if name.has(',') or name.has('"') { "\"{name.replace("\"", "\"\"")}\"" } else { name }
+  expect parse_depots("depot,crews,min_rest\nRye,1,720\n{cell},2,660\n")
+    == [Depot { name: "Rye", crews: 1, min_rest: 720 }, Depot { name, crews: 2, min_rest: 660 }]
+}
+
 test "a file with no header is refused" {
   expect read_both(two_depots, "") fails InvalidInput { message: "there's no column named duty" }
 }

@@ -1,4 +1,5 @@
 // These tests run the real main on a simulated machine.
+import csv
 import exec { Script }
 import server/scenarios {
   CommandResult, check_all_or_nothing, check_concurrent, read_file, run_command, start_command,
@@ -166,6 +167,22 @@ test "ditto marks are refused in either file, before any builder starts" with sc
       "depots.csv: a quote isn't closed, on line 2 (a cell can't hold a line break)",
     )
     expect Exec.spawn never called
+  })
+}
+
+test "a line that starts with # is a duty like any other" with scenarios {
+  duties = "duty,depot,day,sign_on,sign_off\nR1,Rye,mon,360,840\n#2,Rye,mon,400,880\n"
+  summary = """
+    Depot  Duties  Crews  Rows  Lends  Borrows  Result
+    Rye         2      2     2      0        0  covered
+
+    """
+  with_tool(() => {
+    write_file("depots.csv", "depot,crews,min_rest\nRye,2,720\n")
+    write_file("duties.csv", duties)
+    expect run_command(plan_command) == CommandResult { stdout: summary }
+    saved = read_file("roster.csv") else panic("the roster is there")
+    expect csv.rows(saved, ',') == csv.rows(header + "Rye,1,R1,,,,,,\nRye,2,#2,,,,,,\n", ',')
   })
 }
 
