@@ -210,6 +210,13 @@ fn parse_rows<Row: csv.Csv + Owned>(text: Str) -> List<(Size, Row)> {
     }
   }
 
+  // None of those lines is the header.
+  claim if succeeds {
+    any header: Line {
+      is_line_of(text, header) and every (number, _) in result { header.number < number }
+    }
+  }
+
   needed = csv.column_names<Row>()
   lines = filled_lines(text)
   header = lines.first() else fail no_column(needed[0])
