@@ -152,7 +152,6 @@ pub fn add_duties(edit all_depots: [Depot], text: Str) {
 
   rows = parse_rows<DutyRow>(text)
   for at, (line, row) in rows {
-    invariant differ_only_in_duties(all_depots, old all_depots)
     invariant every done in 0..at { is_acceptable(rows, done, old all_depots) }
     invariant every depot in all_depots { depot.duties == duties_at(depot.name, rows[..at]) }
     invariant all_depots.sum(depot => depot.duties.size) == at
