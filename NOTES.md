@@ -1,7 +1,6 @@
 # Notes
 
 ## Open questions about the spec
-- **Should a run with failed builders replace the old roster?** It does, with exit code 1. So a mistyped `--builder` leaves only a header where the last roster was. It could keep the old file when every builder fails.
 - **Should a time with a decimal point be refused?** `8.00,16.00` is read as 8 to 16 minutes past midnight, without a warning. Refusing it would also refuse a spreadsheet's `360.0`.
 
 ## Rules that must always hold

@@ -74,4 +74,4 @@ These are **only tested**:
 - The exit codes, the messages on standard error, and that `--out` can't be an input file.
 - A kill, a power cut or a failing disk leaves the old roster or the new one.
 
-200 depots with 200,000 duties take under a second, and 65 MB in the largest process.
+200 depots with 200,000 duties take under a second, and 69 MB in the largest process.
