@@ -1,7 +1,7 @@
 # Notes
 
 ## Open questions about the spec
-- **Should a time with a decimal point be refused?** `8.00,16.00` is read as 8 to 16 minutes past midnight, without a warning. Refusing it would also refuse a spreadsheet's `360.0`.
+None.
 
 ## Rules that must always hold
 1. A driver always gets the depot's minimum rest between signing off and next signing on, even from the last row back to the first.
@@ -12,6 +12,9 @@
 6. One builder that hangs or crashes doesn't cost the other depots their links.
 7. Every line of an input file after the header, unless it's blank, is read as one depot or duty, or the run is refused.
 8. A run in which every builder fails never changes the roster.
+9. No link in the roster breaks its depot's limits, even across the wrap, whoever built it.
+10. The built-in builder never fails a depot because its limits are hard to meet.
+11. No valid link has fewer rows than a floor that the summary gives.
 
 ## Other rules
 - A duty is known by its name and its day, across all depots. The same name may be used on other days, but a second one on the same day is refused, even at another depot.
@@ -20,12 +23,18 @@
 - A column that's needed can't be there twice, though other columns may share a heading.
 - A lone CR counts as a line break, so it's refused even between quotes. A line is blank only if it's empty, so one of just spaces or commas is refused.
 - The rule against a 0 in front of a time looks at just its digits, so `+0800`, `00` and `0.0` are refused too. `roster link` has no such rule.
+- A time with a decimal point is read as minutes, without a warning, so `360.0` is 360 and `8.00` is 8.
 - `--out` can't be the depots file or the duties file. Any other file there is replaced, even the builder.
 - A row has at most one duty on each day. Every week is 10,080 minutes long.
 - The minimum rest applies between any two duties, even across rest days.
-- For now, rest days aren't required, and there's no limit on weekly hours or on days worked in a run. A row may have seven duties.
+- A depot may set `max_duties` and `max_minutes` for each row, and `max_run` for the duties between one clear day and the next. Without them, it needs no rest days, and a row may have seven duties.
+- A duty's minutes count whole in the row that lists it. A sign-off after 1440 keeps the next day from being clear, and under `max_run` a link with duties needs a clear day.
+- A limit that's out of range or not whole is refused, as is a duty that's longer than its depot's `max_minutes`. So is a limit's column given twice, or any other heading in the depots file that begins with `max`.
+- A builder is sent just the limits that are set. If its link breaks one, its depot fails, and the reason names the column.
 - A depot's rows always form a single link, even where two separate links would take one row fewer.
-- The built-in builder crashes, and so fails its depot, rather than give a link with more rows than it needs.
+- For a depot without limits, the built-in builder crashes, and so fails its depot, rather than give a link with more rows than it needs.
+- With limits, it gives a valid link, the same each time. That has the fewest rows for up to eight duties, and otherwise comes close to the depot's floor.
+- The summary lists each depot that has a limit, more than eight duties and more rows than its floor, whoever built its link.
 - Each row of another builder's link takes a crew, padded or not, and so counts toward loans.
 - A depot's spare crews are those beyond the rows of its one link.
 - A failed depot neither lends nor borrows, and its duties are in no link.
