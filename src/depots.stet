@@ -18,9 +18,23 @@ pub type SignOff = Int where 0 <= it <= 2 * minutes_per_day
 
 pub type Rest = Int where 0 <= it <= minutes_per_week
 
+// A row has at most MaxDuties duties and MaxMinutes of duty, and there are at most MaxRun duties
+// between one clear day and the next.
+pub type MaxDuties = Int where 1 <= it <= days_per_week
+pub type MaxMinutes = Int where 1 <= it <= minutes_per_week
+pub type MaxRun = Int where 1 <= it <= 99
+
 pub data Duty { name: Name, day: Day, sign_on: SignOn, sign_off: SignOff }
   where sign_on < sign_off, "sign_off has to be after sign_on"
 
-pub data Depot { name: Name, crews: Size, min_rest: Rest, duties: List<Duty> = [] }
+pub data Depot {
+  name: Name,
+  crews: Size,
+  min_rest: Rest,
+  max_duties: MaxDuties? = none,
+  max_minutes: MaxMinutes? = none,
+  max_run: MaxRun? = none,
+  duties: List<Duty> = [],
+}
 
 pub Depot is Json

@@ -2,15 +2,24 @@
 import csv
 import system
 import unicode
-import ./depots { Day, Depot, Duty, Name, Rest, SignOff, SignOn }
+import ./depots { Day, Depot, Duty, MaxDuties, MaxMinutes, MaxRun, Name, Rest, SignOff, SignOn }
 
-data DepotRow { depot: Name, crews: Size, min_rest: Rest }
+data DepotRow {
+  depot: Name,
+  crews: Size,
+  min_rest: Rest,
+  max_duties: MaxDuties?,
+  max_minutes: MaxMinutes?,
+  max_run: MaxRun?,
+}
+
 data DutyRow { duty: Name, depot: Name, day: Day, sign_on: SignOn, sign_off: SignOff }
 
 DepotRow is csv.Csv
 DutyRow is csv.Csv
 
-const time_columns: [Str] = ["min_rest", "sign_on", "sign_off"]
+const time_columns: [Str] = ["min_rest", "max_minutes", "sign_on", "sign_off"]
+const limit_columns: [Str] = ["max_duties", "max_minutes", "max_run"]
 
 pub data InvalidInput { message: Text }
 
@@ -22,14 +31,20 @@ pub spec fn have_own_names(all_depots: [Depot]) -> Bool {
   }
 }
 
+spec fn is_depot_in(row: DepotRow, depot: Depot) -> Bool {
+  depot.name == row.depot
+    and depot.crews == row.crews
+    and depot.min_rest == row.min_rest
+    and depot.max_duties == row.max_duties
+    and depot.max_minutes == row.max_minutes
+    and depot.max_run == row.max_run
+}
+
 // Whether these are the file's depots, in its order and with its numbers.
 pub spec fn are_depots_of(text: Str, all_depots: [Depot]) -> Bool {
   parse_rows<DepotRow>(text) returns rows
     and rows.size == all_depots.size
-    and every at, depot in all_depots {
-      row = rows[at].1
-      depot.name == row.depot and depot.crews == row.crews and depot.min_rest == row.min_rest
-    }
+    and every at, depot in all_depots { is_depot_in(rows[at].1, depot) }
 }
 
 // Returns the depots in the file's order, with no duties yet.
@@ -50,11 +65,7 @@ pub fn parse_depots(text: Str) -> List<Depot> {
   for at, (line, row) in rows {
     invariant found.size == at and have_own_names(found)
     invariant every done, depot in found {
-      depot == Depot {
-        name: rows[done].1.depot,
-        crews: rows[done].1.crews,
-        min_rest: rows[done].1.min_rest,
-      }
+      is_depot_in(rows[done].1, depot) and depot.duties.is_empty()
     }
 
     invariant every key: Text {
@@ -65,7 +76,14 @@ pub fn parse_depots(text: Str) -> List<Depot> {
       fail invalid(line, "depot {row.depot} is listed twice")
     }
 
-    found.push(Depot { name: row.depot, crews: row.crews, min_rest: row.min_rest })
+    found.push(Depot {
+      name: row.depot,
+      crews: row.crews,
+      min_rest: row.min_rest,
+      max_duties: row.max_duties,
+      max_minutes: row.max_minutes,
+      max_run: row.max_run,
+    })
   }
 
   found
@@ -121,7 +139,7 @@ pub spec fn share_no_duty(all_depots: [Depot]) -> Bool {
 
 spec fn differ_only_in_duties(a: [Depot], b: [Depot]) -> Bool {
   a.size == b.size and every at, depot in a {
-    depot.name == b[at].name and depot.crews == b[at].crews and depot.min_rest == b[at].min_rest
+    Depot { ..depot, duties: [] } == Depot { ..b[at], duties: [] }
   }
 }
 
@@ -216,10 +234,10 @@ fn parse_rows<Row: csv.Csv + Owned>(text: Str) -> List<(Size, Row)> {
     }
   }
 
-  needed = csv.column_names<Row>()
+  columns = csv.column_names<Row>()
   lines = filled_lines(text)
-  header = lines.first() else fail no_column(needed[0])
-  var reader = reader_for(header, needed), rows = List<(Size, Row)>()
+  header = lines.first() else fail no_column(columns[0])
+  var reader = reader_for(header, columns), rows = List<(Size, Row)>()
   for at, line in lines[1..] {
     invariant rows.size == at
     invariant every done, (number, row) in rows {
@@ -250,25 +268,44 @@ fn filled_lines(text: Str) -> List<Line> {
 }
 
 // Returns a reader for the lines that follow this header.
-fn reader_for(header: Line, needed: [Text]) -> csv.LineReader {
+fn reader_for(header: Line, columns: [Text]) -> csv.LineReader {
   refuse_lone_cr(header)
   repaired = csv.repair(header.text, ',', leniency)
   var headings = csv.reader_with_blank_lines(repaired, ',')
   _ = headings.next() catch e { fail malformed(header, e.kind) }
+  if columns.any(column => limit_columns.has(column)) { check_limit_headings(header, headings.row) }
 
   // The reader refuses any repeated name, so the columns that aren't needed get a number for one.
   names = List.filled_by(headings.row.size, column => {
     name = headings.row[column].trim().lower_ascii()
-    if needed.has(name) { name } else { "{column}" }
+    if columns.has(name) { name } else { "{column}" }
   })
 
   var reader = csv.named_line_reader_with(csv.Options { leniency, max_row_bytes: system.no_limit })
   if reader.add_line(names.join(",")) is :invalid(kind) { fail malformed(header, kind) }
-  for column in needed {
-    if not names.has(column) { fail no_column(column) }
+  for column in columns {
+    if not names.has(column) and not limit_columns.has(column) { fail no_column(column) }
   }
 
   reader
+}
+
+// A limit's column is optional, so a misspelled one would be ignored like any other column. So
+// would one with a no-break space in front.
+fn check_limit_headings(header: Line, headings: [Text]) {
+  var seen = Set<Text>()
+  for heading in headings {
+    name = heading.trim().lower_ascii()
+    if not unicode.trim(name).starts_with("max") { continue }
+    if not limit_columns.has(name) {
+      fail invalid(
+        header.number,
+        "column {heading.trim()} isn't max_duties, max_minutes or max_run",
+      )
+    }
+
+    if not seen.add(name) { fail invalid(header.number, "column {name} is given twice") }
+  }
 }
 
 fn parse_row<Row: csv.Csv + Owned>(edit reader: csv.LineReader, line: Line) -> Row {
@@ -280,7 +317,7 @@ fn parse_row<Row: csv.Csv + Owned>(edit reader: csv.LineReader, line: Line) -> R
   }
 
   refuse_clock_times(reader, line)
-  reader.decode<Row>(csv.RecordOptions { trim_cells: true }) catch e {
+  reader.decode<Row>(csv.RecordOptions { allow_missing: limit_columns, trim_cells: true }) catch e {
     // The reader's own count leaves out the blank lines.
     fail InvalidInput { message: "{csv.RecordError { ..e, line: line.number }}" }
   }

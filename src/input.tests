@@ -255,3 +255,68 @@ test duties_problem {
   "D1,Dover,mon,0,08:00"                        => "sign_off: can't start with 0, on line 2 (times are in minutes, so 08:00 is 480)"
   "D1,Dover,moon,0,60"                          => "day: must be one of the allowed values (mon, tue, wed, thu, fri, sat, sun), on line 2"
 }
+
+test "each limit reaches its own field, and an empty cell or a missing column sets none" (
+  max_duties: MaxDuties?,
+  max_minutes: MaxMinutes?,
+  max_run: MaxRun?,
+  seed: u32,
+) {
+  limits: List<(Text, Int?)> = [
+    ("MAX_RUN", max_run),
+    ("max_duties", max_duties),
+    ("Max_Minutes", max_minutes),
+  ]
+  var rows: List<List<Text>> = [["depot", "crews", "min_rest"], ["Rye", "2", "720"]]
+  var rng = random.new(seed)
+  for (heading, limit) in limits {
+    if limit is none and rng.below(2) == 0 { continue }
+    column = rng.below(rows[0].size + 1)
+    rows[0].insert(column, heading)
+    rows[1].insert(column, if limit is some(most) { "{most}" } else { "" })
+  }
+
+  expect parse_depots(disguised(rows, edit rng))
+    == [Depot { name: "Rye", crews: 2, min_rest: 720, max_duties, max_minutes, max_run }]
+}
+
+fn limits_problem(headings: Str, cells: Str) -> Text {
+  _ = parse_depots("\n{headings},depot,crews,min_rest\n{cells},Rye,2,720") catch e {
+    return e.message
+  }
+
+  "accepted"
+}
+
+test limits_problem {
+  "max_duties,max_minutes,max_run", "1,1,1"        => "accepted"
+  "max_duties,max_minutes,max_run", "7,10080,99"   => "accepted"
+  "max_duties,max_minutes,max_run", "05,2640.0,06" => "accepted"
+  "max_duties,max_minutes,max_run", "\"\", ,\" \"" => "accepted"
+  "max_duties", "0"                                => "max_duties: must be 1 to 7, on line 3"
+  "max_duties", "8"                                => "max_duties: must be 1 to 7, on line 3"
+  "max_duties", "5.5"                              => "max_duties: must be a whole number, on line 3"
+  "max_minutes", "0"                               => "max_minutes: must be 1 to 10080, on line 3"
+  "max_minutes", "10081"                           => "max_minutes: must be 1 to 10080, on line 3"
+  "max_minutes", "0900"                            => "max_minutes: can't start with 0, on line 3 (times are in minutes, so 08:00 is 480)"
+  "max_run", "0"                                   => "max_run: must be 1 to 99, on line 3"
+  "max_run", "100"                                 => "max_run: must be 1 to 99, on line 3"
+  "max_run", "none"                                => "max_run: must be a whole number, on line 3"
+  "max_run, Max_Run", "6,"                         => "column max_run is given twice, on line 2"
+  " Max Hours ", ""                                => "column Max Hours isn't max_duties, max_minutes or max_run, on line 2"
+  "max", ""                                        => "column max isn't max_duties, max_minutes or max_run, on line 2"
+  "\u{a0}max_run", "6"                             => "column \u{a0}max_run isn't max_duties, max_minutes or max_run, on line 2"
+  "climax", "6"                                    => "accepted"
+}
+
+test "a misspelled limit is refused after a byte-order mark, and with no depots" {
+  expect parse_depots("\u{feff}max_runs,depot,crews,min_rest\n") fails InvalidInput {
+    message: "column max_runs isn't max_duties, max_minutes or max_run, on line 1",
+  }
+}
+
+test "in the duties file, a heading that begins with max is one to ignore" {
+  duties =
+    "duty,depot,day,sign_on,sign_off,max_speed,max_minutes,max_minutes\nN1,Dover,sun,0,60,90,01,"
+  expect read_both(two_depots, duties)[1].duties.size == 1
+}

@@ -217,6 +217,17 @@ test "a time may be a plain 0, and other columns may start with one" with scenar
   })
 }
 
+test "a misspelled limit is refused" with scenarios {
+  with_tool(() => {
+    write_file("depots.csv", "depot,crews,min_rest,max_duties,max_hours\nRye,2,720,5,44\n")
+    write_file("duties.csv", "duty,depot,day,sign_on,sign_off\nR1,Rye,mon,360,840\n")
+    expect_refusal(
+      plan_command,
+      "depots.csv: column max_hours isn't max_duties, max_minutes or max_run, on line 1",
+    )
+  })
+}
+
 test "a roster that can't be saved is reported" with scenarios {
   with_tool(() => {
     result = run_command(plan_command.replace("roster.csv", "nowhere/roster.csv"))
@@ -233,6 +244,16 @@ test "link answers one depot's request" with scenarios {
 
     cut_short = run_command("link", input: request.first_bytes(60))
     expect cut_short.exit_code == 2 and cut_short.stdout == ""
+  })
+}
+
+test "link refuses a bad limit" with scenarios {
+  column: Str = each("max_duties", "max_minutes", "max_run")
+  limit: Str = each("0", "10081", "1.5", `"5"`)
+  request = `{"name":"Rye","crews":1,"min_rest":720,` + "\"{column}\":{limit}}"
+  with_tool(() => {
+    result = run_command("link", input: request)
+    expect result.exit_code == 2 and result.stdout == "" and result.stderr.contains(column)
   })
 }
 

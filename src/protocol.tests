@@ -7,6 +7,13 @@ test "the request and the answer are plain JSON" {
   expect answer(request) == `{"rows":[[null,0,null,null,null,null,null]]}`
 }
 
+test "the request has just the limits that are set" {
+  expect encode_request(Depot { ..depot(720, []), max_duties: 5, max_run: 6 })
+    == `{"name":"Ashford","crews":2,"min_rest":720,"max_duties":5,"max_run":6,"duties":[]}`
+  expect encode_request(Depot { ..depot(720, []), max_minutes: 2640 })
+    == `{"name":"Ashford","crews":2,"min_rest":720,"max_minutes":2640,"duties":[]}`
+}
+
 test "a link comes back as it was built" (any_depot: Depot) {
   expect decode_answer(answer(encode_request(any_depot))) == builder.build(any_depot)
 }
