@@ -21,8 +21,9 @@ pub spec fn has_fewest_rows(depot: Depot, slots: [Slot]) -> Bool {
 }
 
 pub fn build(depot: Depot) -> List<Slot> {
-  claim has_fewest_rows(depot, result)
+  claim if succeeds { has_fewest_rows(depot, result) }
 
+  for duty in depot.duties { depot.check_length(duty) }
   if depot.duties.is_empty() { return [] }
 
   events = from_busiest_moment(week_of_events(depot))

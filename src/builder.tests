@@ -1,8 +1,8 @@
 import random
-import ./depots { Day }
+import ./depots { Day, TooLong }
 import ./fewest
 import ./links { Link }
-import ./samples { depot, duty }
+import ./samples { depot, duty, has_too_long_a_duty }
 
 // Fails unless the link is valid.
 fn rows_built(for_depot: Depot) -> Size { Link.checked(for_depot, build(for_depot)).row_count() }
@@ -92,8 +92,12 @@ test "earlies and lates that can't be traded need one more row to form a single 
 
 test "no duties, no rows" { expect build(depot(720, [])) == [] }
 
-test "any depot gets a valid link" (any_depot: Depot) {
-  expect Link.checked(any_depot, build(any_depot)) succeeds
+test "any depot gets a valid link, unless a duty is too long for any row" (any_depot: Depot) {
+  if has_too_long_a_duty(any_depot) {
+    expect build(any_depot) fails TooLong { .. }
+  } else {
+    expect Link.checked(any_depot, build(any_depot)) succeeds
+  }
 }
 
 test "no order of the duties has fewer rows" (seed: u32) {

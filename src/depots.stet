@@ -27,6 +27,8 @@ pub type MaxRun = Int where 1 <= it <= 99
 pub data Duty { name: Name, day: Day, sign_on: SignOn, sign_off: SignOff }
   where sign_on < sign_off, "sign_off has to be after sign_on"
 
+pub fn Duty.minutes(self) -> Int { @sign_off - @sign_on }
+
 pub data Depot {
   name: Name,
   crews: Size,
@@ -38,3 +40,18 @@ pub data Depot {
 }
 
 pub Depot is Json
+
+// No link could hold such a duty.
+pub data TooLong { duty: Name, minutes: Int, max_minutes: MaxMinutes }
+
+pub TooLong is Shown {
+  fn text(self) -> Text {
+    "duty {@duty} lasts {@minutes} minutes, but its depot's max_minutes is {@max_minutes}"
+  }
+}
+
+pub fn Depot.check_length(self, duty: Duty) {
+  if @max_minutes is some(max_minutes) and duty.minutes() > max_minutes {
+    fail TooLong { duty: duty.name, minutes: duty.minutes(), max_minutes }
+  }
+}

@@ -105,10 +105,17 @@ spec fn duties_at(name: Str, rows: [(Size, DutyRow)]) -> List<Duty> {
   }
 }
 
-// Whether this line names a depot, has a duty, and doesn't repeat an earlier line's.
+spec fn is_short_enough(row: DutyRow, depot: Depot) -> Bool {
+  if depot.max_minutes is some(most) { row.sign_off - row.sign_on <= most }
+}
+
+// Whether this line names a depot, has a duty that fits in one of its rows, and doesn't repeat an
+// earlier line's.
 spec fn is_acceptable(rows: [(Size, DutyRow)], at: Int, all_depots: [Depot]) -> Bool {
   (_, row) = rows.get(at) else return false
-  (any depot in all_depots { is_same_name(row.depot, depot.name) })
+  (any depot in all_depots {
+    is_same_name(row.depot, depot.name) and is_short_enough(row, depot)
+  })
     and row.sign_on < row.sign_off
     and every earlier in 0..at {
       not (is_same_name(rows[earlier].1.duty, row.duty) and rows[earlier].1.day == row.day)
@@ -195,6 +202,7 @@ pub fn add_duties(edit all_depots: [Depot], text: Str) {
     }
 
     duty = Duty { name: row.duty, day: row.day, sign_on: row.sign_on, sign_off: row.sign_off }
+    all_depots[position].check_length(duty) catch e { fail invalid(line, "{e}") }
     all_depots[position].duties.push(duty)
   }
 }

@@ -228,6 +228,21 @@ test "a misspelled limit is refused" with scenarios {
   })
 }
 
+test "a duty that's longer than its depot's max_minutes is refused by plan and by link"
+    with scenarios {
+  duties = "duty,depot,day,sign_on,sign_off\nR1,Rye,mon,360,840\nR2,Rye,tue,360,841\n"
+  duty = `{"name":"R2","day":"tue","sign_on":360,"sign_off":841}`
+  request = `{"name":"Rye","crews":2,"min_rest":720,"max_minutes":480,"duties":[` + duty + "]}"
+  problem = "duty R2 lasts 481 minutes, but its depot's max_minutes is 480"
+  with_tool(() => {
+    write_file("depots.csv", "depot,crews,min_rest,max_minutes\nRye,2,720,480\n")
+    write_file("duties.csv", duties)
+    expect_refusal(plan_command, "duties.csv: {problem}, on line 3")
+    expect run_command("link", input: request)
+      == CommandResult { exit_code: 2, stderr: "roster: {problem}\n" }
+  })
+}
+
 test "a roster that can't be saved is reported" with scenarios {
   with_tool(() => {
     result = run_command(plan_command.replace("roster.csv", "nowhere/roster.csv"))

@@ -1,4 +1,5 @@
-import ./samples { depot, duty }
+import ./depots { TooLong }
+import ./samples { depot, duty, has_too_long_a_duty }
 
 test "the request and the answer are plain JSON" {
   request = encode_request(depot(720, [duty(:tue, 360, 840)]))
@@ -15,7 +16,11 @@ test "the request has just the limits that are set" {
 }
 
 test "a link comes back as it was built" (any_depot: Depot) {
-  expect decode_answer(answer(encode_request(any_depot))) == builder.build(any_depot)
+  if has_too_long_a_duty(any_depot) {
+    expect answer(encode_request(any_depot)) fails TooLong { .. }
+  } else {
+    expect decode_answer(answer(encode_request(any_depot))) == builder.build(any_depot)
+  }
 }
 
 test "an answer that's cut short anywhere is refused" {

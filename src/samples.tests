@@ -12,6 +12,10 @@ pub fn depot(min_rest: Rest, duties: [Duty]) -> Depot {
   Depot { name: "Ashford", crews: 2, min_rest, duties: copy duties }
 }
 
+pub fn has_too_long_a_duty(given: Depot) -> Bool {
+  given.max_minutes is some(most) and given.duties.any(one => one.sign_off - one.sign_on > most)
+}
+
 pub fn built(name: Name, crews: Size, duties: [Duty]) -> Outcome {
   named = Depot { name, crews, min_rest: 720, duties }
   :built(Link.checked(named, builder.build(named)))
