@@ -1,4 +1,5 @@
-// Orders a depot's duties into one link with the fewest rows.
+// Orders a depot's duties into one link with the fewest rows. If the depot has limits, that order
+// is where `limited` starts from.
 //
 // A duty keeps a crew from its sign-on until the crew is ready again. Laid round one week, those
 // spans overlap most at some busiest moment, and no link has fewer rows than that overlap. Starting
@@ -9,6 +10,7 @@
 import graph
 import ./depots { Depot, Duty, Rest, days_per_week, minutes_per_day, minutes_per_week }
 import ./fewest
+import ./limited
 import ./links { Slot, is_valid }
 
 // A duty's sign-on, or the moment when its crew is ready again.
@@ -21,7 +23,7 @@ pub spec fn has_fewest_rows(depot: Depot, slots: [Slot]) -> Bool {
 }
 
 pub fn build(depot: Depot) -> List<Slot> {
-  claim if succeeds { has_fewest_rows(depot, result) }
+  claim if succeeds and not depot.has_limits() { has_fewest_rows(depot, result) }
 
   for duty in depot.duties { depot.check_length(duty) }
   if depot.duties.is_empty() { return [] }
@@ -33,6 +35,7 @@ pub fn build(depot: Depot) -> List<Slot> {
     else single_cycle(with_extra_crew(ready), sign_ons)
     else panic("with an extra crew, someone is always waiting, so every cycle can be joined")
   slots = lay_out(depot, order)
+  if depot.has_limits() { return limited.build(depot, slots.filter_map(slot => slot)) }
 
   // One row too many would pass for a valid link, and quietly change the loans.
   if slots.size > fewest.rows(depot) * days_per_week { panic("the link has the fewest rows") }

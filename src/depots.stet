@@ -29,6 +29,9 @@ pub data Duty { name: Name, day: Day, sign_on: SignOn, sign_off: SignOff }
 
 pub fn Duty.minutes(self) -> Int { @sign_off - @sign_on }
 
+// Such a duty keeps the next day from being clear.
+pub fn Duty.is_overnight(self) -> Bool { @sign_off > minutes_per_day }
+
 pub data Depot {
   name: Name,
   crews: Size,
@@ -40,6 +43,10 @@ pub data Depot {
 }
 
 pub Depot is Json
+
+pub fn Depot.has_limits(self) -> Bool {
+  @max_duties is not none or @max_minutes is not none or @max_run is not none
+}
 
 // No link could hold such a duty.
 pub data TooLong { duty: Name, minutes: Int, max_minutes: MaxMinutes }

@@ -1,7 +1,8 @@
-// Short ways to write a test's duties, depots and outcomes.
+// Short ways to write a test's duties, depots and outcomes, and a model of the limits.
+import random
 import ./builder
 import ./depots { Day, Depot, Duty, Name, Rest, SignOff, SignOn }
-import ./links { Link }
+import ./links { Link, Slot }
 import ./outcomes { Outcome }
 
 pub fn duty(day: Day, sign_on: SignOn, sign_off: SignOff) -> Duty {
@@ -27,4 +28,68 @@ pub fn three_rows() -> List<Duty> {
 
 pub fn timed_out(name: Name, crews: Size) -> Outcome {
   :failed(Depot { name, crews, min_rest: 720, duties: three_rows() }, :timed_out)
+}
+
+// Has at least one limit, and any of them may be tight. Times fall on a coarse grid, so that limits
+// are often just reached, and duties often end at midnight.
+pub fn awkward_depot(edit rng: random.Rng, duty_count: Size) -> Depot {
+  first_day = rng.below(7)
+  is_daily = rng.below(2) == 0
+  duties = List.filled_by(duty_count, at => {
+    sign_on = rng.below(4) * 360
+    day = if is_daily { (first_day + at) % 7 } else { rng.below(7) }
+    duty(Day.all[day], sign_on, sign_on + (1 + rng.below(if is_daily { 2 } else { 5 })) * 360)
+  })
+
+  var awkward = depot(rng.below(if rng.below(4) == 0 { 29 } else { 3 }) * 360, duties)
+  longest = duties.map(one => one.sign_off - one.sign_on).max() else 360
+  while not awkward.has_limits() {
+    if rng.below(2) == 0 { awkward.max_duties = 1 + rng.below(7) }
+    if rng.below(2) == 0 { awkward.max_minutes = longest + rng.below(8) * 360 }
+    if rng.below(2) == 0 {
+      awkward.max_run = if rng.below(8) == 0 { 99 } else { 1 + rng.below(8) }
+    }
+  }
+
+  awkward
+}
+
+// The model, in the ticket's words. Returns the columns of the limits that a link breaks.
+pub fn broken_limits(given: Depot, slots: [Slot]) -> List<Text> {
+  var broken = List<Text>()
+  rows = slots.chunks(7).map(row => row.filter_map(slot => slot.map(at => copy given.duties[at])))
+  if given.max_duties is some(most) and rows.any(row => row.size > most) {
+    broken.push("max_duties")
+  }
+
+  if given.max_minutes is some(most)
+      and rows.any(row => row.sum(one => one.sign_off - one.sign_on) > most) {
+    broken.push("max_minutes")
+  }
+
+  if given.max_run is some(most) and has_longer_run(given, slots, most) { broken.push("max_run") }
+  broken
+}
+
+fn has_longer_run(given: Depot, slots: [Slot], most: Int) -> Bool {
+  var is_clear = List.filled(slots.size, true)
+  for day, slot in slots {
+    worked = given.duties[slot else continue]
+    for minute in [worked.sign_on, worked.sign_off - 1] {
+      is_clear[(day + minute / 1440) % slots.size] = false
+    }
+  }
+
+  if not is_clear.has(true) { return not given.duties.is_empty() }
+  for start in 0..slots.size {
+    var run = 0, day = start
+    while not is_clear[day] {
+      if slots[day] is not none { run += 1 }
+      day = (day + 1) % slots.size
+    }
+
+    if run > most { return true }
+  }
+
+  false
 }

@@ -1,0 +1,41 @@
+import random
+import ./builder
+import ./depots { Day }
+import ./links { Link }
+import ./samples { awkward_depot, broken_limits, depot, duty }
+
+// Fails unless the link is valid.
+fn rows_of(for_depot: Depot, slots: [Slot]) -> Size {
+  expect broken_limits(for_depot, slots) == []
+  Link.checked(for_depot, slots).row_count()
+}
+
+fn rows_built(for_depot: Depot) -> Size { rows_of(for_depot, builder.build(for_depot)) }
+
+test "a duty that would overfill its row waits a week" {
+  week = depot(720, Day.all.map(day => duty(day, 480, 960)))
+  expected: List<Slot> = [0, 1, 2, 3, 4, none, none, none, none, none, none, none, 5, 6]
+  expect lay_out(Depot { ..week, max_duties: 5 }, [0, 1, 2, 3, 4, 5, 6]) == expected
+  expect lay_out(Depot { ..week, max_minutes: 2400 }, [0, 1, 2, 3, 4, 5, 6]) == expected
+}
+
+test "a full week needs an empty row for its clear day" {
+  week = depot(720, Day.all.map(day => duty(day, 480, 960)))
+  expect rows_built(Depot { ..week, max_run: 99 }) == 2
+}
+
+test "any order of the duties is laid out as a valid link" (seed: u32) {
+  var rng = random.new(seed)
+  for duty_count in [1, 2, 3, 5, 8, 13, 60] {
+    awkward = awkward_depot(edit rng, duty_count)
+    var order = List<Size>.filled_by(duty_count, position => position)
+    rng.shuffle(edit order)
+    expect rows_of(awkward, lay_out(awkward, order)) >= 1
+  }
+}
+
+test "limits that can't be reached add no rows" (seed: u32) {
+  var rng = random.new(seed)
+  free = Depot { ..awkward_depot(edit rng, 30), max_duties: none, max_minutes: none, max_run: none }
+  expect rows_built(Depot { ..free, max_duties: 7 }) == rows_built(free)
+}
