@@ -16,13 +16,22 @@ pub table Fault | message: Text {
   repeated_duty | "a duty appears twice"
   missing_duty  | "a duty is left out"
   short_rest    | "a rest is shorter than the minimum"
+  many_duties   | "a row has more duties than max_duties"
+  many_minutes  | "a row has more minutes of duty than max_minutes"
+  no_clear_day  | "no day is clear, which breaks max_run"
+  long_run      | "more duties than max_run come between clear days"
 }
+
+// A day is spoiled if it has no duty of its own, but the day before's runs into it.
+pub type DayKind = worked | spoiled | clear
 
 pub spec fn is_valid(depot: Depot, slots: [Slot]) -> Bool {
   slots.size % 7 == 0
     and keeps_days(depot.duties, slots)
     and has_each_duty_once(depot.duties, slots)
     and gives_rest(depot, slots)
+    and keeps_row_limits(depot, slots)
+    and keeps_run_limit(depot, slots)
 }
 
 spec fn keeps_days(duties: [Duty], slots: [Slot]) -> Bool {
@@ -54,6 +63,50 @@ spec fn is_rested(depot: Depot, first: Slot, second: Slot, days_apart: Int) -> B
   }
 }
 
+pub spec fn duty_in(depot: Depot, slot: Slot) -> Duty? {
+  if slot is some(position) { depot.duties.get(position) } else { none }
+}
+
+pub spec fn minutes_in(depot: Depot, slot: Slot) -> Int {
+  if duty_in(depot, slot) is some(duty) { duty.sign_off - duty.sign_on } else { 0 }
+}
+
+spec fn is_row_allowed(depot: Depot, row: [Slot]) -> Bool {
+  (if depot.max_duties is some(most) { row.count(slot => slot is not none) <= most })
+    and (if depot.max_minutes is some(most) { row.sum(slot => minutes_in(depot, slot)) <= most })
+}
+
+spec fn keeps_row_limits(depot: Depot, slots: [Slot]) -> Bool {
+  every row in 0..slots.size / 7 { is_row_allowed(depot, slots[row * 7..row * 7 + 7]) }
+}
+
+// The day before the first row's Monday is the last row's Sunday.
+spec fn kind_of_day(depot: Depot, slots: [Slot], at: Int) -> DayKind {
+  if slots.get(at) is some(some(_)) { return :worked }
+  eve = slots.get(if at == 0 { slots.size - 1 } else { at - 1 }) else return :clear
+  if duty_in(depot, eve) is some(duty) and duty.sign_off > 1440 { :spoiled } else { :clear }
+}
+
+pub spec fn kinds_of_days(depot: Depot, slots: [Slot]) -> [DayKind] {
+  range_list(0, slots.size).map(at => kind_of_day(depot, slots, at))
+}
+
+// Going round the link twice takes in the run that crosses the wrap.
+spec fn keeps_run_limit(depot: Depot, slots: [Slot]) -> Bool {
+  most = depot.max_run else return true
+  days = kinds_of_days(depot, slots)
+  (days.has(:clear) or not days.has(:worked)) and has_short_runs(days + days, most)
+}
+
+// No stretch of days has more than `most` duties, unless one of those days is clear.
+pub spec fn has_short_runs(days: [DayKind], most: Int) -> Bool {
+  every to in 0..=days.size {
+    every from in 0..to {
+      days[from..to].has(:clear) or days[from..to].count(day => day is :worked) <= most
+    }
+  }
+}
+
 pub fn Link.checked(depot: Depot, slots: [Slot]) -> Link {
   claim succeeds == is_valid(depot, slots)
   claim if succeeds { result.depot == depot and result.slots == slots }
@@ -62,6 +115,8 @@ pub fn Link.checked(depot: Depot, slots: [Slot]) -> Link {
   check_days(depot.duties, slots)
   check_each_duty_once(depot.duties, slots)
   check_rest(depot, slots)
+  check_row_limits(depot, slots)
+  check_run_limit(depot, slots)
   Link { depot, slots }
 }
 
@@ -129,4 +184,58 @@ fn rest_between(depot: Depot, slots: [Slot], from: Size, to: Size, days_apart: I
   earlier = depot.duties[slots[from] else panic("it's a working day")]
   later = depot.duties[slots[to] else panic("it's a working day")]
   days_apart * minutes_per_day + later.sign_on - earlier.sign_off
+}
+
+fn check_row_limits(depot: Depot, slots: [Slot]) {
+  proved require keeps_days(depot.duties, slots)
+  claim succeeds == keeps_row_limits(depot, slots)
+
+  for at in 0..slots.size / days_per_week {
+    row = slots[at * days_per_week..at * days_per_week + days_per_week]
+    if depot.max_duties is some(most) and row.count(slot => slot is not none) > most {
+      fail Fault.many_duties
+    }
+
+    if depot.max_minutes is some(most)
+        and row.sum(slot => if slot is some(duty) { depot.duties[duty].minutes() } else { 0 })
+          > most {
+      fail Fault.many_minutes
+    }
+  }
+}
+
+fn check_run_limit(depot: Depot, slots: [Slot]) {
+  proved require keeps_days(depot.duties, slots)
+  claim succeeds == keeps_run_limit(depot, slots)
+
+  most = depot.max_run else return
+  days = classify_days(depot, slots)
+  if days.has(:worked) and not days.has(:clear) { fail Fault.no_clear_day }
+  check_runs(days + days, most)
+}
+
+fn classify_days(depot: Depot, slots: [Slot]) -> List<DayKind> {
+  proved require keeps_days(depot.duties, slots)
+  claim result == kinds_of_days(depot, slots)
+
+  List.filled_by(slots.size, at => {
+    if slots[at] is not none { return :worked }
+    eve = slots[if at == 0 { slots.size - 1 } else { at - 1 }]
+    if eve is some(duty) and depot.duties[duty].is_overnight() { :spoiled } else { :clear }
+  })
+}
+
+fn check_runs(days: [DayKind], most: Size) {
+  claim succeeds == has_short_runs(days, most)
+
+  var run = 0
+  for day in days {
+    match day {
+      :worked => run += 1
+      :spoiled => {}
+      :clear => run = 0
+    }
+
+    if run > most { fail Fault.long_run }
+  }
 }

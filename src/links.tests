@@ -1,4 +1,7 @@
-import ./samples { depot, duty }
+import random
+import ./builder
+import ./depots { Day }
+import ./samples { awkward_depot, broken_limits, depot, duty }
 
 // A link of this many rows, with each (slot, duty) filled in.
 fn slots_of(rows: Size, worked: [(Size, Size)]) -> List<Slot> {
@@ -42,4 +45,51 @@ test "each duty has to be there once, on its own day, in whole rows" {
 
 test "a depot with no duties needs no rows" {
   expect Link.checked(depot(720, []), []).row_count() == 0
+}
+
+test "a row may reach its limits, and a Sunday night counts whole in its own row" {
+  nights = depot(720, [duty(:sat, 1320, 1800), duty(:sun, 1320, 1800)])
+  slots = slots_of(2, [(5, 0), (6, 1)])
+  expect Link.checked(Depot { ..nights, max_duties: 2, max_minutes: 960 }, slots) succeeds
+  expect Link.checked(Depot { ..nights, max_duties: 1 }, slots) fails Fault.many_duties
+  expect Link.checked(Depot { ..nights, max_minutes: 959 }, slots) fails Fault.many_minutes
+}
+
+test "a run goes on across the wrap" {
+  duties = depot(720, [duty(:mon, 480, 960), duty(:sat, 480, 960), duty(:sun, 480, 960)])
+  slots = slots_of(2, [(0, 0), (12, 1), (13, 2)])
+  expect Link.checked(Depot { ..duties, max_run: 3 }, slots) succeeds
+  expect Link.checked(Depot { ..duties, max_run: 2 }, slots) fails Fault.long_run
+}
+
+test "a sign-off after midnight spoils the next day, even across the wrap" {
+  slots = slots_of(1, [(1, 0), (6, 1)])
+  until_midnight = depot(720, [duty(:tue, 480, 960), duty(:sun, 960, 1440)])
+  past_midnight = depot(720, [duty(:tue, 480, 960), duty(:sun, 960, 1441)])
+  expect Link.checked(Depot { ..until_midnight, max_run: 1 }, slots) succeeds
+  expect Link.checked(Depot { ..past_midnight, max_run: 1 }, slots) fails Fault.long_run
+  expect Link.checked(Depot { ..past_midnight, max_run: 2 }, slots) succeeds
+}
+
+test "under max_run, a link needs a clear day, unless it has no duties" {
+  week = Depot { ..depot(720, Day.all.map(day => duty(day, 480, 960))), max_run: 99 }
+  expect Link.checked(week, [0, 1, 2, 3, 4, 5, 6]) fails Fault.no_clear_day
+  expect Link.checked(Depot { ..week, duties: [] }, []) succeeds
+}
+
+test "a link is refused just when the model finds a broken limit, and that one is named" (
+  seed: u32,
+) {
+  var rng = random.new(seed)
+  for duty_count in 1..20 {
+    awkward = awkward_depot(edit rng, duty_count)
+    slots = builder.build(Depot { ..awkward, max_duties: none, max_minutes: none, max_run: none })
+    broken = broken_limits(awkward, slots)
+    _ = Link.checked(awkward, slots) catch fault {
+      expect broken.any(column => fault.message.contains(column))
+      continue
+    }
+
+    expect broken == []
+  }
 }

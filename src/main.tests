@@ -72,6 +72,25 @@ test "--builder chooses the program, and --time-limit how long it gets" with sce
   })
 }
 
+test "another builder's link that breaks a limit fails its depot" with scenarios {
+  (column, limit, fault): (Str, Int, Str) = each(
+    ("max_duties", 1, "a row has more duties than max_duties"),
+    ("max_minutes", 959, "a row has more minutes of duty than max_minutes"),
+    ("max_run", 1, "more duties than max_run come between clear days"),
+  )
+  answer = `{"rows":[[0,1,null,null,null,null,null]]}`
+  rows = ["R1,Rye,mon", "R2,Rye,tue", "D1,Deal,mon", "D2,Deal,tue"].map(row => "{row},360,840\n")
+  with_tool(() => {
+    write_file("depots.csv", "depot,crews,min_rest,{column}\nRye,2,720,{limit}\nDeal,0,720,\n")
+    write_file("duties.csv", "duty,depot,day,sign_on,sign_off\n" + rows.join(""))
+    Exec.register("other", Script { steps: [:read_to_end, :stdout(answer)] })
+    result = run_command("{plan_command} --builder other")
+    expect result.exit_code == 1 and not result.stdout.contains("Proposed loans")
+    expect result.stdout.ends_with("  Rye: its builder gave a link in which {fault}\n")
+    expect read_file("roster.csv") == header + "Deal,1,D1,D2,,,,,\n"
+  })
+}
+
 test "if every builder fails, the roster isn't replaced or created" with scenarios {
   summary = """
     Depot  Duties  Crews  Rows  Lends  Borrows  Result
