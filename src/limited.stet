@@ -3,8 +3,14 @@
 // Any order of the duties makes a valid link. Each is worked on the first day that its crew is
 // rested for, or a week later if that would break a limit. A week's wait always starts a new row
 // and passes a clear day, so it's enough for every limit at once.
+//
+// Waiting sooner or for longer never saves a row, so long as the order begins just after a wait, or
+// with a row if there's no wait. So trying every order finds the fewest rows.
 import ./depots { Depot, Duty, days_per_week, minutes_per_day }
 import ./links { Slot }
+
+// Up to this many duties, every order is tried.
+pub const max_exact_duties = 8
 
 // A link as far as its latest duty. Days count from Monday of the first row. `first_run` is how
 // many duties came before the first clear day between two of them, if there has been one.
@@ -18,8 +24,35 @@ data Progress {
   first_run: Int?,
 }
 
+data Best { order: List<Size>, rows: Int }
+
 // `order` has each duty's position once.
-pub fn build(depot: Depot, order: [Size]) -> List<Slot> { lay_out(depot, order) }
+pub fn build(depot: Depot, order: [Size]) -> List<Slot> {
+  slots = lay_out(depot, order)
+  if order.size > max_exact_duties { return slots }
+
+  var best = Best { order, rows: slots.size / days_per_week }
+  for first in order {
+    var begun: List<Size> = [first]
+    try_every_ending(depot, edit begun, Progress.new(depot, first), edit best)
+  }
+
+  lay_out(depot, best.order)
+}
+
+fn try_every_ending(depot: Depot, edit begun: List<Size>, progress: Progress, edit best: Best) {
+  if progress.day / days_per_week + 1 >= best.rows { return }
+  if begun.size == depot.duties.size and progress.rows(depot) < best.rows {
+    best = Best { order: begun, rows: progress.rows(depot) }
+  }
+
+  for next in 0..depot.duties.size {
+    if begun.has(next) { continue }
+    begun.push(next)
+    try_every_ending(depot, edit begun, progress.then(depot, next), edit best)
+    _ = begun.pop()
+  }
+}
 
 fn lay_out(depot: Depot, order: [Size]) -> List<Slot> {
   var progress = Progress.new(depot, order[0]), slots = List<Slot>()

@@ -206,8 +206,7 @@ test "a line that starts with # is a duty like any other" with scenarios {
 }
 
 test "clock times are refused in either file" with scenarios {
-  weekdays: [Str] = ["mon", "tue", "wed", "thu", "fri"]
-  duties = weekdays.map(day => "R1,Rye,{day},0800,1600\n").join("")
+  duties = weekdays.words().map(day => "R1,Rye,{day},0800,1600\n").join("")
   problem = "can't start with 0, on line 2 (times are in minutes, so 08:00 is 480)"
   with_tool(() => {
     write_file("depots.csv", "depot,crews,min_rest\nRye,1,720\n")
@@ -234,6 +233,99 @@ test "a time may be a plain 0, and other columns may start with one" with scenar
     expect run_command(plan_command) == CommandResult { stdout: summary }
     expect read_file("roster.csv") == header + "Rye,1,007,008,,,,,\n"
   })
+}
+
+// The lines of a duty that's worked at the same times on each of these days.
+fn turn(name: Str, depot: Str, days: Str, sign_on: Int = 480, sign_off: Int = 960) -> Text {
+  days.words().map(day => "{name},{depot},{day},{sign_on},{sign_off}\n").join("")
+}
+
+const weekdays = "mon tue wed thu fri"
+const every_day = "{weekdays} sat sun"
+
+fn expect_summary(depots: Str, duties: Str, summary: Str) {
+  with_tool(() => {
+    write_file("depots.csv", depots)
+    write_file("duties.csv", "duty,depot,day,sign_on,sign_off\n{duties}")
+    expect run_command(plan_command) == CommandResult { stdout: summary }
+  })
+}
+
+test "max_duties adds rows, and the loans follow" with scenarios {
+  duties = turn("R1", "Rye", "{weekdays} sat")
+    + turn("D1", "Deal", every_day)
+    + turn("H1", "Hythe", every_day)
+    + turn("L1", "Lydd", weekdays)
+  summary = """
+    Depot  Duties  Crews  Rows  Lends  Borrows  Result
+    Rye         6      2     2      0        0  covered
+    Deal        7      2     1      1        0  covered
+    Hythe       7      1     3      0        1  1 short
+    Lydd        5      1     1      0        0  covered
+
+    Proposed loans:
+      Deal lends 1 crew to Hythe
+
+    """
+  expect_summary(
+    "depot,crews,min_rest,max_duties\nRye,2,720,5\nDeal,2,720,\nHythe,1,720,3\nLydd,1,720,5\n",
+    duties,
+    summary,
+  )
+}
+
+test "a row may reach max_minutes, with its Sunday night counted whole" with scenarios {
+  duties = turn("R1", "Rye", "wed thu fri sat sun", 1320, 1800)
+    + turn("D1", "Deal", "wed thu fri sat sun", 1320, 1800)
+  summary = """
+    Depot  Duties  Crews  Rows  Lends  Borrows  Result
+    Rye         5      2     1      0        0  1 spare
+    Deal        5      2     2      0        0  covered
+
+    """
+  expect_summary(
+    "depot,crews,min_rest,max_minutes\nRye,2,720,2400\nDeal,2,720,2399\n",
+    duties,
+    summary,
+  )
+}
+
+test "max_run counts across the wrap, and needs a clear day" with scenarios {
+  duties = turn("R1", "Rye", "mon tue fri sat sun")
+    + turn("D1", "Deal", "mon tue fri sat sun")
+    + turn("H1", "Hythe", every_day)
+  summary = """
+    Depot  Duties  Crews  Rows  Lends  Borrows  Result
+    Rye         5      2     1      0        0  1 spare
+    Deal        5      2     2      0        0  covered
+    Hythe       7      2     2      0        0  covered
+
+    """
+  expect_summary(
+    "depot,crews,min_rest,max_run\nRye,2,720,5\nDeal,2,720,4\nHythe,2,720,13\n",
+    duties,
+    summary,
+  )
+}
+
+test "the day after a sign-off past midnight isn't clear" with scenarios {
+  duties = turn("R1", "Rye", "{weekdays} sat", 960, 1440)
+    + turn("D1", "Deal", "{weekdays} sat", 960, 1441)
+    + turn("H1", "Hythe", "mon tue thu fri", 1320, 1800)
+    + turn("L1", "Lydd", "mon tue thu fri", 1320, 1800)
+  summary = """
+    Depot  Duties  Crews  Rows  Lends  Borrows  Result
+    Rye         6      2     1      0        0  1 spare
+    Deal        6      2     2      0        0  covered
+    Hythe       4      2     1      0        0  1 spare
+    Lydd        4      2     2      0        0  covered
+
+    """
+  expect_summary(
+    "depot,crews,min_rest,max_run\nRye,2,720,6\nDeal,2,720,6\nHythe,2,720,4\nLydd,2,720,3\n",
+    duties,
+    summary,
+  )
 }
 
 test "a misspelled limit is refused" with scenarios {
