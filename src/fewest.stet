@@ -11,7 +11,7 @@
 part proofs/fewest
 
 import graph
-import ./depots { Depot, Duty, Rest, minutes_per_day, minutes_per_week }
+import ./depots { Depot, Duty, Rest, days_per_week, minutes_per_day, minutes_per_week }
 import ./links { Slot, is_valid }
 
 // Counts from the midnight that begins Monday. A late duty and a long rest can reach a third week.
@@ -24,6 +24,28 @@ type Peaks { count: Size, earlier: List<Size> }
     passed <= @count and every before in 0..minute { @earlier[before] <= passed }
   }
 
+// Each limit gives a bound of its own, beside the one for rest alone.
+pub fn floor(depot: Depot) -> Int {
+  claim every slots: List<Slot> {
+    if is_valid(depot, slots) { slots.size >= result * 7 }
+  }
+
+  duty_count = depot.duties.size
+  var least = rows(depot)
+  if depot.max_duties is some(most) { least = max(least, duty_count.ceil_div(most)) }
+  if depot.max_minutes is some(most) {
+    least = max(least, depot.duties.sum(duty => duty.minutes()).ceil_div(most))
+  }
+
+  if depot.max_run is some(most) {
+    clear_days = duty_count.ceil_div(most)
+    least = max(least, (duty_count + clear_days).ceil_div(days_per_week))
+  }
+
+  least
+}
+
+// The bound for rest alone, whatever the depot's limits.
 pub fn rows(depot: Depot) -> Int {
   claim every slots: List<Slot> {
     if is_valid(depot, slots) { slots.size >= result * 7 }

@@ -328,6 +328,31 @@ test "the day after a sign-off past midnight isn't clear" with scenarios {
   )
 }
 
+test "the summary lists a depot of nine duties that's above its floor" with scenarios {
+  duties = turn("R1", "Rye", every_day)
+    + turn("R2", "Rye", "mon tue")
+    + turn("D1", "Deal", every_day)
+    + turn("D2", "Deal", "mon")
+  summary = """
+    Depot  Duties  Crews  Rows  Lends  Borrows  Result
+    Rye         9      8     9      0        1  covered
+    Deal        8      9     8      1        0  covered
+    Lydd        0      0     0      0        0  covered
+
+    Proposed loans:
+      Deal lends 1 crew to Rye
+
+    May have more rows than needed:
+      Rye: 9 rows, and no link has fewer than 5
+
+    """
+  expect_summary(
+    "depot,crews,min_rest,max_minutes\nRye,8,720,900\nDeal,9,720,900\nLydd,0,720,900\n",
+    duties,
+    summary,
+  )
+}
+
 test "a misspelled limit is refused" with scenarios {
   with_tool(() => {
     write_file("depots.csv", "depot,crews,min_rest,max_duties,max_hours\nRye,2,720,5,44\n")

@@ -1,5 +1,7 @@
 // Lays a roster out as a summary for the terminal.
 import unicode
+import ./fewest
+import ./limited
 import ./links { Link }
 import ./loans { Loan, borrowed, lent }
 import ./outcomes { Outcome }
@@ -36,6 +38,22 @@ spec fn loan_line(all_outcomes: [Outcome], loan: Loan) -> [u8] {
   "  " + lender.depot().name + " lends " + crews + " to " + borrower.depot().name + "\n"
 }
 
+spec fn floor_line(outcome: Outcome) -> [u8] {
+  :built(link) = outcome else return ""
+  depot = link.depot
+  has_a_limit =
+    not (depot.max_duties is none and depot.max_minutes is none and depot.max_run is none)
+  (rows, floor) = (link.slots.size / 7, fewest.floor(depot))
+  if not (has_a_limit and depot.duties.size > 8 and rows > floor) { return "" }
+  "  "
+    + depot.name
+    + ": "
+    + signed_decimal(rows)
+    + " rows, and no link has fewer than "
+    + signed_decimal(floor)
+    + "\n"
+}
+
 spec fn failure_line(outcome: Outcome) -> [u8] {
   :failed(depot, reason) = outcome else return ""
   "  " + depot.name + ": its builder " + reason.message() + "\n"
@@ -44,6 +62,11 @@ spec fn failure_line(outcome: Outcome) -> [u8] {
 spec fn loans_text(all_outcomes: [Outcome], made: [Loan]) -> [u8] {
   if made.is_empty() { return "" }
   "\nProposed loans:\n" + made.flat_map(loan => loan_line(all_outcomes, loan))
+}
+
+spec fn floors_text(all_outcomes: [Outcome]) -> [u8] {
+  lines = all_outcomes.flat_map(outcome => floor_line(outcome))
+  if lines.is_empty() { "" } else { "\nMay have more rows than needed:\n" + lines }
 }
 
 spec fn failures_text(all_outcomes: [Outcome]) -> [u8] {
@@ -56,6 +79,7 @@ pub fn summary(roster: Roster) -> Text {
   claim result
     == unicode.format_table(depot_rows(roster), alignments)
       + loans_text(roster.outcomes, roster.loans)
+      + floors_text(roster.outcomes)
       + failures_text(roster.outcomes)
 
   // No depot's duties go missing from the roster without the summary saying so.
@@ -64,13 +88,17 @@ pub fn summary(roster: Roster) -> Text {
   } by {
     failure_is_named(
       unicode.format_table(depot_rows(roster), alignments)
-        + loans_text(roster.outcomes, roster.loans),
+        + loans_text(roster.outcomes, roster.loans)
+        + floors_text(roster.outcomes),
       roster.outcomes,
       position,
     )
   }
 
-  unicode.format_table(depot_rows(roster), alignments) + loan_list(roster) + failure_list(roster)
+  unicode.format_table(depot_rows(roster), alignments)
+    + loan_list(roster)
+    + floor_list(roster)
+    + failure_list(roster)
 }
 
 fn depot_rows(roster: Roster) -> List<List<Text>> {
@@ -126,6 +154,24 @@ fn loan_list(roster: Roster) -> Text {
     loan => loan_line(roster.outcomes, loan),
   )
   section("Proposed loans", lines)
+}
+
+fn floor_list(roster: Roster) -> Text {
+  claim result == floors_text(roster.outcomes)
+
+  var lines = List<Text>()
+  for outcome in roster.outcomes {
+    :built(link) = outcome else continue
+    depot = link.depot
+    if not depot.has_limits() or depot.duties.size <= limited.max_exact_duties { continue }
+
+    (rows, floor) = (link.row_count(), fewest.floor(depot))
+    if rows > floor {
+      lines.push("{depot.name}: {rows} rows, and no link has fewer than {floor}")
+    }
+  }
+
+  section("May have more rows than needed", lines)
 }
 
 fn failure_list(roster: Roster) -> Text {
