@@ -8,6 +8,7 @@
 // with a row if there's no wait. So trying every order finds the fewest rows.
 import ./depots { Depot, Duty, days_per_week, minutes_per_day }
 import ./links { Slot }
+import ./squeeze
 
 // Up to this many duties, every order is tried.
 pub const max_exact_duties = 8
@@ -29,7 +30,7 @@ data Best { order: List<Size>, rows: Int }
 // `order` has each duty's position once.
 pub fn build(depot: Depot, order: [Size]) -> List<Slot> {
   slots = lay_out(depot, order)
-  if order.size > max_exact_duties { return slots }
+  if order.size > max_exact_duties { return squeeze.toward_floor(depot, slots) }
 
   var best = Best { order, rows: slots.size / days_per_week }
   for first in order {

@@ -353,6 +353,57 @@ test "the summary lists a depot of nine duties that's above its floor" with scen
   )
 }
 
+test "an ordinary week of 191 duties reaches its floor" with scenarios {
+  // Each turn is worked on every weekday, and on these days of the weekend.
+  turns: [(Int, Int, Str)] = [
+    (796, 1331, "sat sun"),
+    (879, 1299, "sat sun"),
+    (328, 886, "sat"),
+    (787, 1333, "sat sun"),
+    (443, 969, ""),
+    (1275, 1780, ""),
+    (609, 1179, "sun"),
+    (1291, 1814, "sat sun"),
+    (952, 1502, "sat sun"),
+    (605, 1173, "sat sun"),
+    (918, 1397, "sat sun"),
+    (948, 1369, "sat"),
+    (401, 944, ""),
+    (585, 1005, "sat"),
+    (354, 819, "sat sun"),
+    (1367, 1805, "sat sun"),
+    (808, 1275, "sat sun"),
+    (1294, 1789, "sat sun"),
+    (859, 1327, "sat sun"),
+    (400, 921, "sat"),
+    (953, 1429, ""),
+    (447, 968, "sat"),
+    (431, 863, "sat"),
+    (670, 1123, "sat"),
+    (421, 971, "sat sun"),
+    (322, 868, "sat"),
+    (784, 1276, "sat sun"),
+    (414, 902, "sat"),
+    (916, 1396, "sat sun"),
+    (522, 1071, "sun"),
+  ]
+  var duties = ""
+  for number, (sign_on, sign_off, weekend) in turns {
+    duties += turn("As{number}", "Ashford", "{weekdays} {weekend}", sign_on, sign_off)
+  }
+
+  summary = """
+    Depot    Duties  Crews  Rows  Lends  Borrows  Result
+    Ashford     191     42    39      0        0  3 spare
+
+    """
+  expect_summary(
+    "depot,crews,min_rest,max_duties,max_minutes,max_run\nAshford,42,720,5,2640,6\n",
+    duties,
+    summary,
+  )
+}
+
 test "a misspelled limit is refused" with scenarios {
   with_tool(() => {
     write_file("depots.csv", "depot,crews,min_rest,max_duties,max_hours\nRye,2,720,5,44\n")
