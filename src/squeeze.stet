@@ -15,7 +15,7 @@ import ./links { Slot }
 // share the machine, so this is kept small enough for them to end well inside the default time
 // limit.
 const effort_per_duty = 100_000
-const max_effort = 500_000_000
+const max_effort = 2_000_000_000
 
 // These were tuned on generated weeks. A minute over max_minutes costs 1, and a minute of missing
 // rest a quarter of that.

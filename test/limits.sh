@@ -1,0 +1,101 @@
+#!/bin/sh
+# Plans generated weeks under limits, and checks each roster against the two input files alone.
+set -eu
+
+# weeks DEPOTS FEWEST MOST LIMITS: writes that many ordinary weeks, of FEWEST to MOST duties. They
+# last 7 to 9.5 hours, and are earlies, lates and nights, with fewer at weekends.
+weeks() {
+  awk -v depots="$1" -v fewest="$2" -v most="$3" -v limits="$4" '
+    # Each awk has a rand of its own, and the weeks have to be the same everywhere.
+    function between(low, high) { seed = seed * 16807 % 2147483647; return low + seed % (high - low + 1) }
+    BEGIN {
+      seed = 1
+      split("mon tue wed thu fri sat sun", days)
+      print "depot,crews,min_rest,max_duties,max_minutes,max_run" > "depots.csv"
+      print "duty,depot,day,sign_on,sign_off" > "duties.csv"
+      for (depot = 0; depot < depots; depot++) {
+        print "P" depot ",40,720," limits > "depots.csv"
+        percent[6] = between(40, 90)
+        percent[7] = between(20, 70)
+        for (left = between(fewest, most); left > 0; turn++) {
+          kind = between(1, 5)
+          on = kind <= 2 ? between(300, 480) : kind <= 4 ? between(780, 960) : between(1260, 1380)
+          off = on + between(420, 570)
+          for (day = 1; day <= 7 && left > 0; day++) {
+            if (day > 5 && between(1, 100) > percent[day]) continue
+            print "D" (turn + 0) ",P" depot "," days[day] "," on "," off > "duties.csv"
+            left--
+          }
+        }
+      }
+    }'
+}
+
+# plan ARGUMENTS...: fails if a builder does, or if a link breaks a limit.
+plan() {
+  "$PROGRAM" plan --depots depots.csv --duties duties.csv --out roster.csv "$@" > summary
+  awk -F, '
+    function reject(why) { print why; failed = 1; exit 1 }
+    FNR == 1 { if (FILENAME == "roster.csv") split($0, heading); next }
+    FILENAME == "depots.csv" { max_duties[$1] = $4; max_minutes[$1] = $5; max_run[$1] = $6 }
+    FILENAME == "duties.csv" { on[$1, $3] = $4; off[$1, $3] = $5; left++ }
+    FILENAME == "roster.csv" {
+      duties = minutes = 0
+      for (column = 3; column <= 9; column++) {
+        today = days[$1]++
+        if ($column == "") continue
+        duty = $column SUBSEP heading[column]
+        duties++
+        minutes += off[duty] - on[duty]
+        ends[$1, today] = off[duty]
+        left--
+      }
+
+      if (duties > max_duties[$1] || minutes > max_minutes[$1]) reject("row " $2 " of " $1 " is too full")
+    }
+    END {
+      if (failed) exit 1
+      if (left != 0) reject(left " duties are left out")
+      for (depot in days) {
+        run = clear = 0
+        for (at = 1; at <= 2 * days[depot]; at++) {
+          if (ends[depot, at % days[depot]] > 0) run++
+          else if (ends[depot, (at - 1) % days[depot]] <= 1440) { run = 0; clear++ }
+          if (run > max_run[depot]) reject("long run at " depot)
+        }
+
+        if (clear == 0) reject("no clear day at " depot)
+      }
+    }
+  ' depots.csv duties.csv roster.csv
+}
+
+# expect_above COUNT ROWS: at most COUNT depots are above their floor, and none by more than ROWS.
+expect_above() {
+  awk -v count="$1" -v rows="$2" '
+    /no link has fewer than/ { print; if (++above > count || $2 - $NF > rows) exit 1 }
+  ' summary
+}
+
+# No link can reach the floor of three of these. P10 and P22 have too few short duties for enough
+# rows of five, and for P186 every link of three rows was tried.
+weeks 200 9 300 5,2640,6
+plan
+expect_above 3 1
+mv roster.csv first.csv
+plan
+cmp first.csv roster.csv
+
+weeks 1 1000 1000 5,2640,6
+plan --time-limit 5s
+expect_above 0 0
+
+# These floors are out of reach, so the builder spends all of its effort.
+for limits in 7,900,99 7,10080,1; do
+  weeks 1 1000 1000 "$limits"
+  plan --time-limit 5s
+done
+
+weeks 1 100000 100000 5,2640,6
+plan
+expect_above 1 100
