@@ -8,11 +8,14 @@
 // duties into groups that no crew can move between, a single link needs one more row.
 //
 // The bound is proved for any choice of peaks and groups, so finding them needs no proof.
-part proofs/fewest
+part proofs/fewest, proofs/floor
 
 import graph
 import ./depots { Depot, Duty, Rest, days_per_week, minutes_per_day, minutes_per_week }
-import ./links { Slot, is_valid }
+import ./links {
+  DayKind, Slot, has_short_runs, is_row_allowed, is_valid, keeps_row_limits, kinds_of_days,
+  minutes_in,
+}
 
 // Counts from the midnight that begins Monday. A late duty and a long rest can reach a third week.
 type Minute = Int where 0 <= it < 3 * minutes_per_week
@@ -28,6 +31,9 @@ type Peaks { count: Size, earlier: List<Size> }
 pub fn floor(depot: Depot) -> Int {
   claim every slots: List<Slot> {
     if is_valid(depot, slots) { slots.size >= result * 7 }
+  } by {
+    rows_hold_the_duties(depot, slots)
+    days_hold_the_runs(depot, slots)
   }
 
   duty_count = depot.duties.size

@@ -63,7 +63,7 @@ spec fn is_rested(depot: Depot, first: Slot, second: Slot, days_apart: Int) -> B
   }
 }
 
-pub spec fn duty_in(depot: Depot, slot: Slot) -> Duty? {
+spec fn duty_in(depot: Depot, slot: Slot) -> Duty? {
   if slot is some(position) { depot.duties.get(position) } else { none }
 }
 
@@ -71,13 +71,15 @@ pub spec fn minutes_in(depot: Depot, slot: Slot) -> Int {
   if duty_in(depot, slot) is some(duty) { duty.sign_off - duty.sign_on } else { 0 }
 }
 
-spec fn is_row_allowed(depot: Depot, row: [Slot]) -> Bool {
+pub spec fn is_row_allowed(depot: Depot, slots: [Slot], at: Int) -> Bool {
+  if not (0 <= at < slots.size / 7) { return false }
+  row = slots[at * 7..at * 7 + 7]
   (if depot.max_duties is some(most) { row.count(slot => slot is not none) <= most })
     and (if depot.max_minutes is some(most) { row.sum(slot => minutes_in(depot, slot)) <= most })
 }
 
-spec fn keeps_row_limits(depot: Depot, slots: [Slot]) -> Bool {
-  every row in 0..slots.size / 7 { is_row_allowed(depot, slots[row * 7..row * 7 + 7]) }
+pub spec fn keeps_row_limits(depot: Depot, slots: [Slot]) -> Bool {
+  every row in 0..slots.size / 7 { is_row_allowed(depot, slots, row) }
 }
 
 // The day before the first row's Monday is the last row's Sunday.
@@ -101,10 +103,24 @@ spec fn keeps_run_limit(depot: Depot, slots: [Slot]) -> Bool {
 // No stretch of days has more than `most` duties, unless one of those days is clear.
 pub spec fn has_short_runs(days: [DayKind], most: Int) -> Bool {
   every to in 0..=days.size {
-    every from in 0..to {
-      days[from..to].has(:clear) or days[from..to].count(day => day is :worked) <= most
-    }
+    every from in 0..to { is_short(days[from..to], most) }
   }
+}
+
+spec fn is_short(stretch: [DayKind], most: Int) -> Bool {
+  stretch.has(:clear) or stretch.count(day => day is :worked) <= most
+}
+
+// As a driver sees it: there's a day off, and never more than max_run working days on end.
+pub proof fn days_off_come_round(depot: Depot, slots: [Slot], from: Size, to: Size) {
+  require is_valid(depot, slots), from < to <= 2 * slots.size
+  claim if depot.max_run is not none { slots.has(none) }
+  claim if depot.max_run is some(most) and to - from > most { (slots + slots)[from..to].has(none) }
+
+  most = depot.max_run else return
+  days = kinds_of_days(depot, slots)
+  prove every at in 0..slots.size { (days[at] is :worked) == (slots[at] is not none) }
+  prove is_short((days + days)[from..to], most)
 }
 
 pub fn Link.checked(depot: Depot, slots: [Slot]) -> Link {
@@ -229,11 +245,22 @@ fn check_runs(days: [DayKind], most: Size) {
   claim succeeds == has_short_runs(days, most)
 
   var run = 0
-  for day in days {
+  spec var start = 0
+  for at, day in days {
+    invariant 0 <= start <= at and (start == 0 or days[start - 1] is :clear)
+    invariant not days[start..at].has(:clear)
+    invariant run == days[start..at].count(each => each is :worked)
+    invariant every to in 0..=at {
+      every from in 0..to { is_short(days[from..to], most) }
+    }
+
     match day {
       :worked => run += 1
       :spoiled => {}
-      :clear => run = 0
+      :clear => {
+        run = 0
+        spec start = at + 1
+      }
     }
 
     if run > most { fail Fault.long_run }

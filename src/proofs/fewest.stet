@@ -10,35 +10,34 @@ spec fn peaks_in(depot: Depot, peaks: Peaks, slot: Slot) -> Int {
   }
 }
 
-// The same for all the slots, counting only the depot's first `count` duties.
-spec fn peaks_in_first(depot: Depot, slots: [Slot], peaks: Peaks, count: Int) -> Int {
+// What the duty in this slot weighs, if it's one of the depot's first `count`.
+spec fn weight_in(weights: [Int], slot: Slot, count: Int) -> Int {
+  if slot is some(position) and position < count { weights.get(position) else 0 } else { 0 }
+}
+
+spec fn total_weight(weights: [Int], slots: [Slot], count: Int) -> Int {
   opaque
-  slots.sum(slot => if slot is some(position) and position < count {
-    peaks_in(depot, peaks, slot)
-  } else {
-    0
-  })
+  slots.sum(slot => weight_in(weights, slot, count))
 }
 
 spec fn times_worked(slots: [Slot], position: Int) -> Int { slots.count(slot => slot == position) }
 
-proof fn one_more_duty(depot: Depot, slots: [Slot], peaks: Peaks, next: Size) {
-  claim peaks_in_first(depot, slots, peaks, next + 1)
-    == peaks_in_first(depot, slots, peaks, next)
-      + times_worked(slots, next) * peaks_in(depot, peaks, next)
+proof fn one_more_duty(weights: [Int], slots: [Slot], next: Size) {
+  require next < weights.size
+  claim total_weight(weights, slots, next + 1)
+    == total_weight(weights, slots, next) + times_worked(slots, next) * weights[next]
 }
 
 // Each duty is in the link once, so a total over its slots is a total over the duties.
-proof fn slots_add_up(depot: Depot, slots: [Slot], peaks: Peaks, count: Int) {
-  require every position in 0..depot.duties.size { times_worked(slots, position) == 1 }
-  require 0 <= count <= depot.duties.size
+proof fn weights_add_up(weights: [Int], slots: [Slot], count: Int) {
+  require every position in 0..weights.size { times_worked(slots, position) == 1 }
+  require 0 <= count <= weights.size
   decreases count
-  claim peaks_in_first(depot, slots, peaks, count)
-    == depot.duties[..count].sum(duty => peaks.during(duty, depot.min_rest))
+  claim total_weight(weights, slots, count) == weights[..count].sum()
 
   if count == 0 { return }
-  slots_add_up(depot, slots, peaks, count - 1)
-  one_more_duty(depot, slots, peaks, count - 1)
+  weights_add_up(weights, slots, count - 1)
+  one_more_duty(weights, slots, count - 1)
 }
 
 // A crew that signs on `weeks` rows further down has passed at least as many peaks as when it
@@ -106,7 +105,13 @@ proof fn rows_pass_enough_peaks(depot: Depot, slots: [Slot], peaks: Peaks, group
       + Int(is_split(depot, peaks, group))
     <= slots.size / 7 * peaks.count
 
-  slots_add_up(depot, slots, peaks, depot.duties.size)
+  passes = depot.duties.map(duty => peaks.during(duty, depot.min_rest))
+  weights_add_up(passes, slots, passes.size)
+  sum_same(
+    slots,
+    slot => weight_in(passes, slot, passes.size),
+    slot => peaks_in(depot, peaks, slot),
+  )
   prove slots.sum(slot => peaks_in(depot, peaks, slot))
     == depot.duties.sum(duty => peaks.during(duty, depot.min_rest))
   prove every position in 0..depot.duties.size { slots.has(position) }
