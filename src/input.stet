@@ -64,10 +64,6 @@ pub fn parse_depots(text: Str) -> List<Depot> {
   rows = parse_rows<DepotRow>(text)
   for at, (line, row) in rows {
     invariant found.size == at and have_own_names(found)
-    invariant every done, depot in found {
-      is_depot_in(rows[done].1, depot) and depot.duties.is_empty()
-    }
-
     invariant every key: Text {
       names.has(key) == any depot in found { unicode.name_key(depot.name) == key }
     }

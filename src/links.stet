@@ -250,9 +250,6 @@ fn check_runs(days: [DayKind], most: Size) {
     invariant 0 <= start <= at and (start == 0 or days[start - 1] is :clear)
     invariant not days[start..at].has(:clear)
     invariant run == days[start..at].count(each => each is :worked)
-    invariant every to in 0..=at {
-      every from in 0..to { is_short(days[from..to], most) }
-    }
 
     match day {
       :worked => run += 1

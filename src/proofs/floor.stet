@@ -7,7 +7,6 @@ proof fn link_has_all_duties(depot: Depot, slots: [Slot]) {
 
   ones = depot.duties.map(_ => 1)
   weights_add_up(ones, slots, ones.size)
-  prove slots.sum(slot => weight_in(ones, slot, ones.size)) == slots.count(slot => slot is not none)
 }
 
 proof fn link_has_all_minutes(depot: Depot, slots: [Slot]) {
@@ -16,7 +15,6 @@ proof fn link_has_all_minutes(depot: Depot, slots: [Slot]) {
 
   lengths = depot.duties.map(duty => duty.minutes())
   weights_add_up(lengths, slots, lengths.size)
-  sum_same(slots, slot => weight_in(lengths, slot, lengths.size), slot => minutes_in(depot, slot))
 }
 
 proof fn rows_hold_so_much(depot: Depot, slots: [Slot], count: Int) {
@@ -34,7 +32,6 @@ proof fn rows_hold_so_much(depot: Depot, slots: [Slot], count: Int) {
   rows_hold_so_much(depot, slots, count - 1)
   row = count - 1
   prove is_row_allowed(depot, slots, row)
-  prove slots[..count * 7] == slots[..row * 7] + slots[row * 7..row * 7 + 7]
 }
 
 // From one clear day to a later one, each run is followed by a clear day of its own.
@@ -49,8 +46,6 @@ proof fn runs_end_in_clear_days(days: [DayKind], most: Size, from: Int, to: Int)
   at = days[..to].find_last_where(day => day is :clear) else return
   runs_end_in_clear_days(days, most, from, at)
   prove not days[at + 1..to].has(:clear)
-  prove days[at + 1..to].count(day => day is :worked) <= most
-  prove days[from..to] == days[from..at] + [DayKind.clear] + days[at + 1..to]
 }
 
 proof fn enough_clear_days(days: [DayKind], most: Size) {
@@ -59,8 +54,6 @@ proof fn enough_clear_days(days: [DayKind], most: Size) {
 
   at = days.find_where(day => day is :clear) else return
   runs_end_in_clear_days(days + days, most, at, at + days.size)
-  prove (days + days)[at..at + days.size] == days[at..] + days[..at]
-  prove days == days[..at] + days[at..]
 }
 
 proof fn days_hold_the_runs(depot: Depot, slots: [Slot]) {
@@ -74,8 +67,6 @@ proof fn days_hold_the_runs(depot: Depot, slots: [Slot]) {
   link_has_all_duties(depot, slots)
   enough_clear_days(days, most)
   prove days.count(day => day is :worked) == slots.count(slot => slot is not none)
-  prove days.count(day => day is :worked) + days.count(day => day is :clear) <= days.size
-  prove depot.duties.size.ceil_div(most) <= days.count(day => day is :clear)
 }
 
 proof fn rows_hold_the_duties(depot: Depot, slots: [Slot]) {
