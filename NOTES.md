@@ -30,10 +30,12 @@ None.
 - A depot may set `max_duties` and `max_minutes` for each row, and `max_run` for the duties between one clear day and the next. Without them, it needs no rest days, and a row may have seven duties.
 - A duty's minutes count whole in the row that lists it. A sign-off after 1440 keeps the next day from being clear, and under `max_run` a link with duties needs a clear day.
 - A limit that's out of range or not whole is refused, as is a duty that's longer than its depot's `max_minutes`. So is a limit's column given twice, or any other heading in the depots file that begins with `max`.
-- A builder is sent just the limits that are set. If its link breaks one, its depot fails, and the reason names the column.
+- A builder is sent just the limits that are set. If its link breaks one, its depot fails, and the reason names the column. If it breaks several rules, only the first that's found is named.
+- Headings are checked for `max` without regard to case or spaces in front, even no-break ones. The duties file has no such rule, and `roster link` skips JSON fields that it doesn't know.
 - A depot's rows always form a single link, even where two separate links would take one row fewer.
 - For a depot without limits, the built-in builder crashes, and so fails its depot, rather than give a link with more rows than it needs.
 - With limits, it gives a valid link, the same each time. That has the fewest rows for up to eight duties, and otherwise comes close to the depot's floor.
+- Its search stops after a fixed amount of work, of up to about half a second for each 1,000 duties and 20 seconds in all. It isn't told `--time-limit`, so a shorter limit than that can still cut it off.
 - The summary lists each depot that has a limit, more than eight duties and more rows than its floor, whoever built its link.
 - Each row of another builder's link takes a crew, padded or not, and so counts toward loans.
 - A depot's spare crews are those beyond the rows of its one link.

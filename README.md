@@ -1,6 +1,6 @@
 # Depot roster link builder
 
-`roster` orders each depot's weekly duties into a cyclic link that gives the depot's minimum rest, in as few rows as it can. It runs a builder for every depot at once, each as a separate program with a time limit. Then it merges the links into one roster, and proposes loans of crews from depots that have some to spare to depots that are short. It runs on Linux.
+`roster` orders each depot's weekly duties into a cyclic link that gives the depot's minimum rest and keeps to its working limits, in as few rows as it can. It runs a builder for every depot at once, each as a separate program with a time limit. Then it merges the links into one roster, and proposes loans of crews from depots that have some to spare to depots that are short. It runs on Linux.
 
 ## Running it
     stet release -o out/roster
@@ -30,20 +30,54 @@ All three are CSV in UTF-8, with a header. Times are in minutes. Every row, the 
 
 | File | Columns |
 |-|-|
-| Depots | `depot`, `crews` (how many it has), `min_rest` (at most a week, 10080) |
+| Depots | `depot`, `crews` (how many it has), `min_rest` (at most a week, 10080), and any of the working limits below |
 | Duties | `duty`, `depot`, `day` (`mon` to `sun`), `sign_on` (0 to 1439), `sign_off` (after `sign_on`, and at most 2880) |
 | Roster | `depot`, `row`, and `mon` to `sun`, each a duty's name or empty for a rest day |
 
-Both of a duty's times count from the midnight that begins its day, so 22:00 to 06:00 is `1320,1800`. A `sign_on`, `sign_off` or `min_rest` of two or more digits can't start with 0, so a clock time such as `0800` is refused.
+Both of a duty's times count from the midnight that begins its day, so 22:00 to 06:00 is `1320,1800`. A `sign_on`, `sign_off`, `min_rest` or `max_minutes` of two or more digits can't start with 0, so a clock time such as `0800` is refused.
 
-## Limits
+## Working limits
+Each of these columns of the depots file is optional, and an empty cell means no such limit. Reaching a limit is allowed.
+
+| Column | Range | The most |
+|-|-|-|
+| `max_duties` | 1 to 7 | duties in any one row |
+| `max_minutes` | 1 to 10080 | minutes of duty in any one row. A duty counts whole in the row that lists it, even on Sunday night |
+| `max_run` | 1 to 99 | duties between one clear day and the next, across rows and the wrap |
+
+A clear day has no minute of duty from midnight to midnight, so a sign-off after 1440 spoils the next day. Under `max_run`, a link with duties needs a clear day. Any other heading in the depots file that begins with `max` is refused, and so is a duty that's longer than its depot's `max_minutes`.
+
+The built-in builder always gives a valid link, with empty rows if need be, and the same one each time. For up to eight duties it has the fewest rows possible. For more, it aims at the depot's floor, which is the largest of these that apply, with each division rounded up:
+- the fewest rows with no limits
+- duties / `max_duties`
+- total minutes of duty / `max_minutes`
+- (duties + duties / `max_run`) / 7.
+
+The summary lists each depot that has a limit, more than eight duties and more rows than its floor, whoever built its link. A floor can't always be reached, so such a link may still be the best there is.
+
+    May have more rows than needed:
+      Rye: 9 rows, and no link has fewer than 5
+
+### How close it comes
+These were measured on generated weeks of earlies, lates and nights, with fewer at weekends, a rest of 720, and limits of 5, 2640 and 6.
+
+| Weeks | At the floor | One row above | More |
+|-|-|-|-|
+| 2,000 ordinary ones, of 9 to 300 duties that last 7 to 9½ hours | 99% | 1% | none |
+| 2,000 harder ones of that size, with more long duties, more nights or hardly any weekend work | 88% | 8% | 4%, by up to 8 rows |
+
+Five duties only fit in 2640 minutes if they average 8 hours 48 minutes or less, and the floor doesn't allow for that. None of those links was more than one row above a bound that does. Nor does the floor allow for the days that nights spoil: with `max_run` of 6 as the only limit, ordinary weeks were up to three rows above it.
+
+An ordinary depot of 1,000 duties takes under 0.1 seconds, or about half a second if its floor is out of reach. The search stops after a fixed amount of work, so a huge depot can end further off: 100,000 duties came within 0.3% of the floor, in about 10 seconds.
+
+## Known limits
 - `1000,1800` can't be told from minutes, so it's read as 16:40 to 06:00. The same goes for any clock time with no 0 in front, such as `800` or `8.00`.
 - A file that was cut off inside its last number can't be detected.
 - Clock changes aren't allowed for. On the night that the clocks go forward, a rest can be an hour below the minimum.
 - A spreadsheet that opens the roster may alter a name such as `007`, `1E05` or `1-2`.
 
 ## Using another builder
-`--builder PROGRAM` runs that program for each depot in place of the built-in one, which is `roster link`. A builder reads its depot as JSON, prints the link's rows and exits with 0. A row has seven days from Monday, each a position in `duties`, or null for a rest day.
+`--builder PROGRAM` runs that program for each depot in place of the built-in one, which is `roster link`. A builder reads its depot as JSON, prints the link's rows and exits with 0. The JSON has each limit that's set, under its column's name, and a link that breaks one fails its depot. A row has seven days from Monday, each a position in `duties`, or null for a rest day.
 
     $ echo '{"name":"Rye","crews":1,"min_rest":720,"duties":[{"name":"R1","day":"tue","sign_on":360,"sign_off":840}]}' | out/roster link
     {"rows":[[null,0,null,null,null,null,null]]}
@@ -52,26 +86,29 @@ Both of a duty's times count from the midnight that begins its day, so 22:00 to 
 These are **checked on every run**:
 - No builder is trusted, so its link is checked. That check is proved to accept a link exactly when:
   - the rest between any two of its duties meets the depot's minimum, including across the wrap from the last row to the first
-  - each of the depot's duties is in it once, on its own day, and it has nothing else but rest days, in whole rows.
-- The built-in builder's link has the fewest rows. It's compared with a bound, and no valid link has fewer rows than that, which is proved for depots of any size. A link from `--builder` isn't compared with it.
+  - each of the depot's duties is in it once, on its own day, and it has nothing else but rest days, in whole rows
+  - no row has more duties or minutes than the depot allows, and under `max_run`, there's a clear day if there are duties, and no run is too long, including across the wrap.
+- For a depot without limits, the built-in builder's link has the fewest rows. It's compared with a bound, and no valid link has fewer rows than that, which is proved for depots of any size. A link from `--builder` isn't compared with it.
 - Every builder has been reported as ended before the roster is saved.
 
 These are **proved**, from the input files to the output:
 
 | What's proved | Where the proof stops |
 |-|-|
-| Each line of an input file after the header, unless it's blank, is read as exactly one row, in order, or the file is refused. That's about the file as it was given. | Which files can be read is only tested, as is all that happens within a line: splitting it into cells, ignoring spaces and other columns, turning cells into names and numbers, and refusing line breaks and clock times. |
-| The builders are run for the depots file's depots, with their crews and minimum rest. Each row of the duties file reaches the depot that it names, once, with its name, day and times unchanged, and no two depots share a duty. A row that can be read is refused only for a repeated name, an unknown depot or a sign-off that isn't after its sign-on. | It starts from those rows. Which names count as the same is only tested. |
+| Each line of an input file after the header, unless it's blank, is read as exactly one row, in order, or the file is refused. That's about the file as it was given. | Which files can be read is only tested, as is all that happens within a line: splitting it into cells, ignoring spaces and other columns, turning cells into names and numbers, and refusing line breaks, clock times, bad limits and misspelled ones. |
+| The builders are run for the depots file's depots, with their crews, minimum rest and limits. Each row of the duties file reaches the depot that it names, once, with its name, day and times unchanged, and no two depots share a duty. A row that can be read is refused only for a repeated name, an unknown depot, a sign-off that isn't after its sign-on or a duty that's longer than `max_minutes`. | It starts from those rows. Which names count as the same is only tested. |
 | A builder is sent only its own depot. The depot gets a link exactly when that builder ended by itself with exit code 0, left nothing running, and printed a valid link within the size limit. It's the link that was printed. So nothing from a builder that crashed or timed out is merged. | It starts from what the `children` library reports of each builder's output and ending. The reason that's given for a failure is only tested. |
 | A lender keeps a crew for every row of its own link. No depot borrows more than it lacks, and none is left short while another has a crew to spare. A failed depot neither lends nor borrows. | The order of the loans is proved from each depot's number of spare crews, and is only tested for a whole roster. |
 | The text that's saved to `--out` reads back as a header and the rows of those links, in order, with nothing else. No cell of it would run as a formula. | It ends where that text is handed to `io.save`. A name that looks like a number or a phone number, such as `-5`, doesn't count as a formula. |
 | If there are depots and every builder fails, nothing is saved. Any other run that finishes has saved the roster. | It doesn't cover what a `--builder` program does to files itself. |
-| A run that finishes has printed the summary. The summary has each depot's figures, lists exactly those loans, and names every failed depot. | The table's cells are proved, but lining them up in columns is only tested. |
+| No valid link has fewer rows than its depot's floor. | That the floor is as high as its definition says is only tested. |
+| A run that finishes has printed the summary. The summary has each depot's figures, lists exactly those loans and the depots that may have more rows than needed, with their floors, and names every failed depot. | The table's cells are proved, but lining them up in columns is only tested. |
 
 These are **only tested**:
-- The built-in builder always finds a link that passes both checks. That's tried on generated depots, including ones of 40 to 200 duties, and on one of 100,000. For up to six duties, its rows are also compared with a search of every order.
+- The built-in builder always finds a link that passes those checks. That's tried on generated depots, including ones of 40 to 200 duties, and on one of 100,000. For up to six duties, its rows are also compared with a search of every order.
+- With limits, it always finds a valid link too, and the same one each time. That's tried on generated depots with tight limits, and on ordinary weeks of up to 100,000 duties, which also show how close it comes to the floor. For up to eight duties, a search of every way to fill one row fewer finds nothing, on depots that are small enough for that search.
 - The builders run at once, one that hangs or crashes doesn't hold up the others, and late ones are killed with whatever they started.
 - The exit codes, the messages on standard error, and that `--out` can't be an input file.
 - A kill, a power cut or a failing disk leaves the old roster or the new one.
 
-200 depots with 200,000 duties take under a second, and 69 MB in the largest process.
+Without limits, 200 depots with 200,000 duties take under a second, and 69 MB in the largest process. With limits, 200 depots of 1,000 duties take 2 seconds on four cores, or 20 if no floor can be reached.
