@@ -1,7 +1,7 @@
 # Notes
 
 ## Open questions about the spec
-None.
+- **What if a partner can't spare all that a depot lacks?** The ticket on partners has the depot borrow "all that it lacks" from its partner, but SPEC.md says that a loan never leaves the lender short (rule 3). Rule 3 is kept: the partner lends what it can spare, and the rest is borrowed like any other shortage. So if Dover lacks 3 and its partner Ashford can spare 1, Ashford lends 1, and Dover looks to the other depots for 2.
 
 ## Rules that must always hold
 1. A driver always gets the depot's minimum rest between signing off and next signing on, even from the last row back to the first.
@@ -15,6 +15,8 @@ None.
 9. No link in the roster breaks its depot's limits, even across the wrap, whoever built it.
 10. The built-in builder never fails a depot because its limits are hard to meet.
 11. No valid link has fewer rows than a floor that the summary gives.
+12. Naming partners changes the loans, and never the roster.
+13. No depot borrows more crews than it lacks, counting both kinds of loan.
 
 ## Other rules
 - A duty is known by its name and its day, across all depots. The same name may be used on other days, but a second one on the same day is refused, even at another depot.
@@ -41,7 +43,11 @@ None.
 - A depot's spare crews are those beyond the rows of its one link.
 - A failed depot neither lends nor borrows, and its duties are in no link.
 - A depot with no duties has no rows, and all of its crews are spare.
-- The depot that's shortest borrows first, from the one with most to spare, and a tie goes to the one that's listed first. A loan may cover only part of a shortage.
+- A depot may name one partner in `borrows_from`, listed earlier or later. Several may name the same one, and two may name each other. A partner that isn't in the depots file is refused, and so is a depot that names itself, or the column given twice.
+- A misspelled `borrows_from` heading is ignored like any other column, so no depot then has a partner.
+- A builder is told nothing of partners.
+- Partners' loans come first, in the order of the depots file, and are marked in the summary. Each depot that's short borrows what it lacks from its partner, up to what the partner still has to spare. A partner that failed, or has nothing to spare, lends nothing, and borrowed crews are never lent on.
+- The other loans are made from what's left. The depot that's then shortest borrows first, from the one with most to spare, and a tie goes to the one that's listed first. A loan may cover only part of a shortage.
 - Loans are only proposed. They're in the summary, and don't change the roster.
 - A builder also fails if it can't be started, gives an unreadable or invalid link, leaves a process running, or prints more than 1 MiB plus 1 KiB for each duty. What it writes to standard error is passed on.
 - All the builders start at once, and each takes about five open files. Past the system's hard limit on those, the remaining depots fail, which is at about 200 depots for a limit of 1,024.
