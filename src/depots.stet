@@ -40,9 +40,11 @@ pub data Depot {
   max_minutes: MaxMinutes? = none,
   max_run: MaxRun? = none,
   duties: List<Duty> = [],
+  partner: Size? = none,  // The position, among all the depots, of the one to borrow from first.
 }
 
-pub Depot is Json
+// A builder is told nothing of partners, so they can't change its link.
+pub Depot is Json { skip partner }
 
 pub fn Depot.has_limits(self) -> Bool {
   @max_duties is not none or @max_minutes is not none or @max_run is not none

@@ -11,6 +11,7 @@ data DepotRow {
   max_duties: MaxDuties?,
   max_minutes: MaxMinutes?,
   max_run: MaxRun?,
+  borrows_from: Name?,
 }
 
 data DutyRow { duty: Name, depot: Name, day: Day, sign_on: SignOn, sign_off: SignOff }
@@ -20,6 +21,7 @@ DutyRow is csv.Csv
 
 const time_columns: [Str] = ["min_rest", "max_minutes", "sign_on", "sign_off"]
 const limit_columns: [Str] = ["max_duties", "max_minutes", "max_run"]
+const optional_columns: [Str] = ["max_duties", "max_minutes", "max_run", "borrows_from"]
 
 pub data InvalidInput { message: Text }
 
@@ -40,11 +42,24 @@ spec fn is_depot_in(row: DepotRow, depot: Depot) -> Bool {
     and depot.max_run == row.max_run
 }
 
-// Whether these are the file's depots, in its order and with its numbers.
+// Whether this line's `borrows_from` names the depot at that position, and not its own. An empty
+// cell names none.
+spec fn names_partner(rows: [(Size, DepotRow)], at: Int, partner: Int?) -> Bool {
+  (_, row) = rows.get(at) else return false
+  name = row.borrows_from else return partner is none
+  partner is some(position)
+    and position != at
+    and rows.get(position) is some((_, named))
+    and is_same_name(named.depot, name)
+}
+
+// Whether these are the file's depots, in its order and with its numbers and partners.
 pub spec fn are_depots_of(text: Str, all_depots: [Depot]) -> Bool {
   parse_rows<DepotRow>(text) returns rows
     and rows.size == all_depots.size
-    and every at, depot in all_depots { is_depot_in(rows[at].1, depot) }
+    and every at, depot in all_depots {
+      is_depot_in(rows[at].1, depot) and names_partner(rows, at, depot.partner)
+    }
 }
 
 // Returns the depots in the file's order, with no duties yet.
@@ -55,23 +70,27 @@ pub fn parse_depots(text: Str) -> List<Depot> {
   }
 
   claim if fails and parse_rows<DepotRow>(text) returns rows {
-    any later in 0..rows.size {
+    (any later in 0..rows.size {
       any earlier in 0..later { is_same_name(rows[earlier].1.depot, rows[later].1.depot) }
-    }
+    })
+      or any at, (_, row) in rows {
+        row.borrows_from is not none
+          and every position in 0..rows.size { not names_partner(rows, at, position) }
+      }
   }
 
-  var found = List<Depot>(), names = Set<Text>()
+  var found = List<Depot>(), positions = Map<Text, Size>()
   rows = parse_rows<DepotRow>(text)
   for at, (line, row) in rows {
     invariant found.size == at and have_own_names(found)
     invariant every key: Text {
-      names.has(key) == any depot in found { unicode.name_key(depot.name) == key }
+      positions.has(key) == any depot in found { unicode.name_key(depot.name) == key }
     }
 
-    if not names.add(unicode.name_key(row.depot)) {
-      fail invalid(line, "depot {row.depot} is listed twice")
-    }
+    name = unicode.name_key(row.depot)
+    if positions.has(name) { fail invalid(line, "depot {row.depot} is listed twice") }
 
+    positions[name] = at
     found.push(Depot {
       name: row.depot,
       crews: row.crews,
@@ -80,6 +99,18 @@ pub fn parse_depots(text: Str) -> List<Depot> {
       max_minutes: row.max_minutes,
       max_run: row.max_run,
     })
+  }
+
+  // A partner may be listed later, so this waits until every depot is known.
+  for at, (line, row) in rows {
+    name = row.borrows_from else continue
+    partner = positions.get(unicode.name_key(name))
+      else fail invalid(line, "partner {name} isn't in the depots file")
+    if partner == at {
+      fail invalid(line, "depot {row.depot} can't be its own partner")
+    }
+
+    found[at].partner = partner
   }
 
   found
@@ -288,7 +319,7 @@ fn reader_for(header: Line, columns: [Text]) -> csv.LineReader {
   var reader = csv.named_line_reader_with(csv.Options { leniency, max_row_bytes: system.no_limit })
   if reader.add_line(names.join(",")) is :invalid(kind) { fail malformed(header, kind) }
   for column in columns {
-    if not names.has(column) and not limit_columns.has(column) { fail no_column(column) }
+    if not names.has(column) and not optional_columns.has(column) { fail no_column(column) }
   }
 
   reader
@@ -321,7 +352,10 @@ fn parse_row<Row: csv.Csv + Owned>(edit reader: csv.LineReader, line: Line) -> R
   }
 
   refuse_clock_times(reader, line)
-  reader.decode<Row>(csv.RecordOptions { allow_missing: limit_columns, trim_cells: true }) catch e {
+  reader.decode<Row>(csv.RecordOptions {
+    allow_missing: optional_columns,
+    trim_cells: true,
+  }) catch e {
     // The reader's own count leaves out the blank lines.
     fail InvalidInput { message: "{csv.RecordError { ..e, line: line.number }}" }
   }

@@ -320,3 +320,45 @@ test "in the duties file, a heading that begins with max is one to ignore" {
     "duty,depot,day,sign_on,sign_off,max_speed,max_minutes,max_minutes\nN1,Dover,sun,0,60,90,01,"
   expect read_both(two_depots, duties)[1].duties.size == 1
 }
+
+fn partners_in(text: Str) -> List<Size?> { parse_depots(text).map(depot => depot.partner) }
+
+test "a partner may be listed earlier or later, be shared, and name its borrower in turn" (
+  seed: u32,
+) {
+  rows: List<List<Text>> = [
+    ["depot", "Borrows_From", "crews", "min_rest"],
+    ["Rye", "ASHFORD, kent", "1", "720"],
+    ["Ashford, Kent", "rye", "1", "720"],
+    ["Deal", "", "1", "720"],
+    ["Lydd", "Rye", "1", "720"],
+  ]
+  var rng = random.new(seed)
+  expect partners_in(disguised(rows, edit rng)) == [1, 0, none, 0]
+}
+
+test "a partner's name is matched like any depot's, whatever it looks like" {
+  (listed, named): (Str, Str) =
+    each(("\u{c9}tap", "e\u{301}TAP\u{a0}"), ("007", "007"), ("None", "none"), ("NULL", "null"))
+  expect partners_in("depot,crews,min_rest,borrows_from\nRye,1,720,{named}\n{listed},1,720,\n")
+    == [1, none]
+}
+
+fn partners_problem(rye: Str, deal: Str) -> Text {
+  text = "depot,crews,min_rest,borrows_from\nRye,1,720,{rye}\n\nDeal,1,720,{deal}\n"
+  _ = parse_depots(text) catch e { return e.message }
+  "accepted"
+}
+
+test partners_problem {
+  " ", "\" \""    => "accepted"
+  "Deal", "Ry"    => "partner Ry isn't in the depots file, on line 4"
+  "Lydd", "Hythe" => "partner Lydd isn't in the depots file, on line 2"
+  "", " DEAL "    => "depot Deal can't be its own partner, on line 4"
+  "De\tal", ""    => "borrows_from: can't have a control character, on line 2"
+}
+
+test "in the duties file, borrows_from is a column to ignore" {
+  duties = "duty,depot,day,sign_on,sign_off,borrows_from,borrows_from\nN1,Dover,sun,0,60,Ashford,x"
+  expect read_both(two_depots, duties).map(depot => depot.partner) == [none, none]
+}

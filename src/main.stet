@@ -18,7 +18,7 @@ type Action =
   | link        // build one depot's link, from JSON on standard input (plan runs this)
 
 data Plan {
-  depots: cli.File,  // a CSV file with the columns depot, crews and min_rest, and any limits
+  depots: cli.File,  // a CSV file with depot, crews and min_rest, and any limits or borrows_from
   duties: cli.File,  // a CSV file with the columns duty, depot, day, sign_on and sign_off
   out: cli.File,  // where to write the roster, as CSV
   time_limit: TimeLimit = 60s,  // how long each builder may take

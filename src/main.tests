@@ -430,6 +430,29 @@ test "a duty that's longer than its depot's max_minutes is refused by plan and b
   })
 }
 
+test "an unknown partner, a depot that names itself and a second borrows_from are refused"
+    with scenarios {
+  (more_columns, rows, problem): (Str, Str, Str) = each(
+    (
+      "",
+      "Ashford,3,720,\nDover,0,720,Ashfrod\n",
+      "partner Ashfrod isn't in the depots file, on line 3",
+    ),
+    ("", "Ashford,3,720,\nDover,1,720,DOVER\n", "depot Dover can't be its own partner, on line 3"),
+    (
+      ",Borrows_From",
+      "Ashford,3,720,,\nDover,0,720,Ashford,Ashford\n",
+      "two columns have the same name, on line 1",
+    ),
+  )
+  with_tool(() => {
+    write_file("depots.csv", "depot,crews,min_rest,borrows_from{more_columns}\n{rows}")
+    write_file("duties.csv", "duty,depot,day,sign_on,sign_off\nD1,Dover,mon,360,840\n")
+    expect_refusal(plan_command, "depots.csv: {problem}")
+    expect Exec.spawn never called
+  })
+}
+
 test "a roster that can't be saved is reported" with scenarios {
   with_tool(() => {
     result = run_command(plan_command.replace("roster.csv", "nowhere/roster.csv"))

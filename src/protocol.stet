@@ -20,7 +20,7 @@ pub spec fn is_answer(output: [u8], slots: [Slot]) -> Bool {
 }
 
 pub fn encode_request(depot: Depot) -> Text {
-  claim json.decode<Depot>(result) == depot
+  claim json.decode<Depot>(result) == Depot { ..depot, partner: none }
 
   json.encode(depot)
 }

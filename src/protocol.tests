@@ -15,6 +15,12 @@ test "the request has just the limits that are set" {
     == `{"name":"Ashford","crews":2,"min_rest":720,"max_minutes":2640,"duties":[]}`
 }
 
+test "the request has nothing on partners, and a field of that name isn't read" {
+  request = `{"name":"Ashford","crews":2,"min_rest":720,"duties":[]}`
+  expect encode_request(Depot { ..depot(720, []), partner: 1 }) == request
+  expect answer(request.replace("[]", `[],"partner":"Rye"`)) == `{"rows":[]}`
+}
+
 test "a link comes back as it was built" (any_depot: Depot) {
   if has_too_long_a_duty(any_depot) {
     expect answer(encode_request(any_depot)) fails TooLong { .. }
