@@ -1,8 +1,8 @@
-// Proposes loans of whole crews. A depot is known here only by its position, and by its balance:
-// the crews that it has, less those that it needs.
+// Proposes loans of whole crews. A depot is known here only by its position, its partner's
+// position and its balance: the crews that it has, less those that it needs.
 
 pub type Balance = Int where -(1 << 56) <= it <= (1 << 56)
-pub data Loan { lender: Size, borrower: Size, crews: Size }
+pub data Loan { lender: Size, borrower: Size, crews: Size, is_from_partner: Bool }
 
 pub spec fn lent(loans: [Loan], depot: Int) -> Int {
   loans.sum(loan => if loan.lender == depot { loan.crews } else { 0 })
@@ -29,9 +29,12 @@ spec fn is_in_turn(balances: [Balance], earlier: [Loan], loan: Loan) -> Bool {
   }
 }
 
-// The depot that's shortest borrows from the one with most to spare, until either kind runs out.
-// A tie goes to the depot that's listed first.
-pub fn propose(balances: [Balance]) -> List<Loan> {
+// First each short depot, in order, borrows what it lacks from its partner, as far as the partner
+// can spare it. Then the depot that's shortest borrows from the one with most to spare, until
+// either kind runs out. A tie goes to the depot that's listed first.
+pub fn propose(balances: [Balance], partners: [Size?]) -> List<Loan> {
+  require partners.size == balances.size
+
   // Every loan is of at least one crew, from a depot with some to spare to one that's short.
   claim every loan in result {
     loan.lender < balances.size
@@ -50,9 +53,18 @@ pub fn propose(balances: [Balance]) -> List<Loan> {
   claim (every depot in 0..balances.size { balance_after(balances, result, depot) >= 0 })
     or (every depot in 0..balances.size { balance_after(balances, result, depot) <= 0 })
 
-  claim every turn, loan in result { is_in_turn(balances, result[..turn], loan) }
+  claim every turn, loan in result {
+    loan.is_from_partner or is_in_turn(balances, result[..turn], loan)
+  }
 
   var loans = List<Loan>(), left = copy balances
+  for borrower, partner in partners {
+    lender = partner else continue
+    if left[lender] > 0 and left[borrower] < 0 {
+      loans.push(lend(edit left, lender, borrower, is_from_partner: true))
+    }
+  }
+
   loop {
     invariant every depot, balance in balances {
       min(balance, 0) <= left[depot] <= max(balance, 0)
@@ -60,17 +72,24 @@ pub fn propose(balances: [Balance]) -> List<Loan> {
         and borrowed(loans, depot) == max(left[depot] - balance, 0)
     }
 
-    invariant every turn, loan in loans { is_in_turn(balances, loans[..turn], loan) }
+    invariant every turn, loan in loans {
+      loan.is_from_partner or is_in_turn(balances, loans[..turn], loan)
+    }
 
     lender = left.find_max_by(balance => balance) else break
     borrower = left.find_min_by(balance => balance) else break
     if left[lender] <= 0 or left[borrower] >= 0 { break }
 
-    crews = min(left[lender], -left[borrower])
-    loans.push(Loan { lender, borrower, crews })
-    left[lender] -= crews
-    left[borrower] += crews
+    loans.push(lend(edit left, lender, borrower, is_from_partner: false))
   }
 
   loans
+}
+
+// Lends all that the borrower lacks, unless that would leave the lender short.
+fn lend(edit left: [Balance], lender: Size, borrower: Size, is_from_partner: Bool) -> Loan {
+  crews = min(left[lender], -left[borrower])
+  left[lender] -= crews
+  left[borrower] += crews
+  Loan { lender, borrower, crews, is_from_partner }
 }

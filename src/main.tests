@@ -430,6 +430,177 @@ test "a duty that's longer than its depot's max_minutes is refused by plan and b
   })
 }
 
+// A duty on Monday for each of these names, so each one takes a row.
+fn mondays(depot: Str, names: Str) -> Text {
+  names.words().map(name => turn(name, depot, "mon", 360, 840)).join("")
+}
+
+const partners_header = "depot,crews,min_rest,borrows_from\n"
+
+test "a short depot borrows from its partner, though another has more to spare" with scenarios {
+  duties = mondays("Ashford", "A1")
+    + mondays("Brighton", "B1")
+    + mondays("Dover", "D1 D2 D3")
+    + mondays("Rye", "R1 R2")
+  summary = """
+    Depot     Duties  Crews  Rows  Lends  Borrows  Result
+    Ashford        1      4     1      2        0  1 spare
+    Brighton       1      6     1      1        0  4 spare
+    Dover          3      1     3      0        2  covered
+    Rye            2      1     2      0        1  covered
+
+    Proposed loans:
+      Ashford lends 2 crews to Dover (partner)
+      Brighton lends 1 crew to Rye
+
+    """
+  expect_summary(
+    "{partners_header}Ashford,4,720,\nBrighton,6,720,\nDover,1,720,Ashford\nRye,1,720,\n",
+    duties,
+    summary,
+  )
+}
+
+test "depots may share a partner that's listed later, and the other loans come from what's left"
+    with scenarios {
+  duties = mondays("Rye", "R1 R2")
+    + mondays("Dover", "D1 D2 D3")
+    + mondays("Lewes", "L1 L2 L3")
+    + mondays("Brighton", "B1")
+    + mondays("Ashford", "A1 A2")
+  summary = """
+    Depot     Duties  Crews  Rows  Lends  Borrows  Result
+    Rye            2      1     2      0        1  covered
+    Dover          3      0     3      0        3  covered
+    Lewes          3      1     3      0        2  covered
+    Brighton       1      4     1      2        0  1 spare
+    Ashford        2      7     2      4        0  1 spare
+
+    Proposed loans:
+      Ashford lends 1 crew to Rye (partner)
+      Ashford lends 3 crews to Dover (partner)
+      Brighton lends 2 crews to Lewes
+
+    """
+  expect_summary(
+    "{partners_header}Rye,1,720,ASHFORD\nDover,0,720,ashford\nLewes,1,720,\nBrighton,4,720,\nAshford,7,720,\n",
+    duties,
+    summary,
+  )
+}
+
+test "two depots may name each other, and one that isn't short borrows nothing" with scenarios {
+  duties = mondays("Ashford", "A1")
+    + mondays("Dover", "D1 D2")
+    + mondays("Brighton", "B1")
+    + mondays("Rye", "R1 R2")
+  summary = """
+    Depot     Duties  Crews  Rows  Lends  Borrows  Result
+    Ashford        1      3     1      1        0  1 spare
+    Dover          2      1     2      0        1  covered
+    Brighton       1      5     1      0        0  4 spare
+    Rye            2      2     2      0        0  covered
+
+    Proposed loans:
+      Ashford lends 1 crew to Dover (partner)
+
+    """
+  expect_summary(
+    "{partners_header}Ashford,3,720,Dover\nDover,1,720,Ashford\nBrighton,5,720,\nRye,2,720,Brighton\n",
+    duties,
+    summary,
+  )
+}
+
+test "a partner's loan comes before that of a depot that's shorter" with scenarios {
+  duties = mondays("Lewes", "L1 L2 L3 L4") + mondays("Ashford", "A1") + mondays("Rye", "R1 R2")
+  summary = """
+    Depot    Duties  Crews  Rows  Lends  Borrows  Result
+    Lewes         4      0     4      0        3  1 short
+    Ashford       1      5     1      4        0  covered
+    Rye           2      1     2      0        1  covered
+
+    Proposed loans:
+      Ashford lends 1 crew to Rye (partner)
+      Ashford lends 3 crews to Lewes
+
+    """
+  expect_summary(
+    "{partners_header}Lewes,0,720,\nAshford,5,720,\nRye,1,720,Ashford\n",
+    duties,
+    summary,
+  )
+}
+
+test "a partner's loan covers the rows that a limit adds" with scenarios {
+  duties = mondays("Brighton", "B1") + turn("D1", "Dover", "{weekdays} sat", 360, 840)
+  summary = """
+    Depot     Duties  Crews  Rows  Lends  Borrows  Result
+    Brighton       1      9     1      0        0  8 spare
+    Dover          6      1     2      0        1  covered
+    Ashford        0      3     0      1        0  2 spare
+
+    Proposed loans:
+      Ashford lends 1 crew to Dover (partner)
+
+    """
+  expect_summary(
+    "depot,crews,min_rest,max_duties,borrows_from\nBrighton,9,720,,\nDover,1,720,5,Ashford\nAshford,3,720,,\n",
+    duties,
+    summary,
+  )
+}
+
+test "a partner isn't left short, and its borrower looks elsewhere for the rest" with scenarios {
+  duties = mondays("Ashford", "A1 A2") + mondays("Dover", "D1 D2 D3 D4")
+  summary = """
+    Depot     Duties  Crews  Rows  Lends  Borrows  Result
+    Ashford        2      3     2      1        0  covered
+    Dover          4      1     4      0        3  covered
+    Brighton       0      5     0      2        0  3 spare
+
+    Proposed loans:
+      Ashford lends 1 crew to Dover (partner)
+      Brighton lends 2 crews to Dover
+
+    """
+  expect_summary(
+    "{partners_header}Ashford,3,720,\nDover,1,720,Ashford\nBrighton,5,720,\n",
+    duties,
+    summary,
+  )
+}
+
+test "a failed depot neither lends to the depot that names it, nor borrows from its own partner"
+    with scenarios {
+  summary = """
+    Depot    Duties  Crews  Rows  Lends  Borrows  Result
+    Ashford       1      9     -      -        -  builder failed
+    Deal          1      0     -      -        -  builder failed
+    Dover         2      1     2      0        1  covered
+    Rye           0      3     0      1        0  2 spare
+
+    Proposed loans:
+      Rye lends 1 crew to Dover
+
+    Failed, and left out of the roster:
+      Ashford: its builder exited with code 101
+      Deal: its builder exited with code 101
+
+    """
+  depots = "Ashford,9,720,\nDeal,0,720,Rye\nDover,1,720,Ashford\nRye,3,720,\n"
+  with_tool(() => {
+    write_file("depots.csv", partners_header + depots)
+    write_file("duties.csv", duties_csv + "\n" + mondays("Deal", "L1"))
+    for _ in 0..2 {
+      Exec.register_once("/proc/self/exe", Script { steps: [:read_to_end], code: 101 })
+    }
+
+    result = run_command(plan_command)
+    expect result.exit_code == 1 and result.stdout == summary
+  })
+}
+
 test "an unknown partner, a depot that names itself and a second borrows_from are refused"
     with scenarios {
   (more_columns, rows, problem): (Str, Str, Str) = each(

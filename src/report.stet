@@ -35,7 +35,8 @@ spec fn loan_line(all_outcomes: [Outcome], loan: Loan) -> [u8] {
   lender = all_outcomes.get(loan.lender) else return ""
   borrower = all_outcomes.get(loan.borrower) else return ""
   crews = decimal_with_commas(loan.crews) + if loan.crews == 1 { " crew" } else { " crews" }
-  "  " + lender.depot().name + " lends " + crews + " to " + borrower.depot().name + "\n"
+  ending: [u8] = if loan.is_from_partner { " (partner)\n" } else { "\n" }
+  "  " + lender.depot().name + " lends " + crews + " to " + borrower.depot().name + ending
 }
 
 spec fn floor_line(outcome: Outcome) -> [u8] {
@@ -144,7 +145,8 @@ fn loan_list(roster: Roster) -> Text {
   lines = roster.loans.map(loan => {
     lender = roster.outcomes[loan.lender].depot()
     borrower = roster.outcomes[loan.borrower].depot()
-    "{lender.name} lends {loan.crews.with_noun("crew", "crews")} to {borrower.name}"
+    mark = if loan.is_from_partner { " (partner)" } else { "" }
+    "{lender.name} lends {loan.crews.with_noun("crew", "crews")} to {borrower.name}{mark}"
   })
 
   proof flat_map_same(

@@ -36,7 +36,8 @@ spec fn is_safe(outcome: Outcome, crews_lent: Int, crews_borrowed: Int) -> Bool 
 pub fn Roster.merge(all_outcomes: [Outcome]) -> Roster {
   claim result.outcomes == all_outcomes
 
-  Roster { outcomes: all_outcomes, loans: loans.propose(all_outcomes.map(balance)) }
+  partners = all_outcomes.map(outcome => outcome.depot().partner)
+  Roster { outcomes: all_outcomes, loans: loans.propose(all_outcomes.map(balance), partners) }
 }
 
 pub fn Roster.failed_depots(self) -> List<Text> {
