@@ -1,6 +1,7 @@
 // These tests run the real main on a simulated machine.
 import csv
 import exec { Script }
+import random
 import server/scenarios {
   CommandResult, check_all_or_nothing, check_concurrent, read_file, run_command, start_command,
   wait, write_file,
@@ -598,6 +599,69 @@ test "a failed depot neither lends to the depot that names it, nor borrows from 
 
     result = run_command(plan_command)
     expect result.exit_code == 1 and result.stdout == summary
+  })
+}
+
+// The model of the loans, a crew at a time. `spare` is negative for a depot that's short.
+fn model_loans(edit spare: [Int], partners: [Size?]) -> List<Text> {
+  var lines = List<Text>()
+  for borrower, partner in partners {
+    if partner is some(lender) and model_loan(edit spare, lender, borrower) is some(line) {
+      lines.push("{line} (partner)")
+    }
+  }
+
+  loop {
+    var lender = 0, borrower = 0
+    for at, crews in spare {
+      if crews > spare[lender] { lender = at }
+      if crews < spare[borrower] { borrower = at }
+    }
+
+    lines.push(model_loan(edit spare, lender, borrower) else return lines)
+  }
+}
+
+fn model_loan(edit spare: [Int], lender: Size, borrower: Size) -> Text? {
+  var crews = 0
+  while spare[lender] > 0 and spare[borrower] < 0 {
+    spare[lender] -= 1
+    spare[borrower] += 1
+    crews += 1
+  }
+
+  if crews == 0 { return none }
+  "  P{lender} lends {crews} {if crews == 1 { "crew" } else { "crews" }} to P{borrower}"
+}
+
+test "naming partners changes the loans as the model does, and never the roster" (seed: u32)
+    with scenarios {
+  var rng = random.new(seed), spare = List<Int>(), partners = List<Size?>()
+  var plain = "", partnered = "", duties = ""
+  count = 2 + rng.below(4)
+  for at in 0..count {
+    (crews, rows) = (rng.below(5), rng.below(5))
+    partner = rng.below(count)
+    spare.push(crews - rows)
+    partners.push(if partner == at { none } else { partner })
+    plain += "P{at},{crews},720\n"
+    partnered += "P{at},{crews},720,{if partner == at { "" } else { "p{partner}" }}\n"
+    for row in 0..rows { duties += mondays("P{at}", "{at}/{row}") }
+  }
+
+  expected = model_loans(edit spare, partners)
+  with_tool(() => {
+    write_file("duties.csv", "duty,depot,day,sign_on,sign_off\n{duties}")
+    write_file("depots.csv", "depot,crews,min_rest\n{plain}")
+    expect run_command(plan_command).exit_code == 0
+    roster = read_file("roster.csv")
+
+    write_file("roster.csv", "last week's")
+    write_file("depots.csv", partners_header + partnered)
+    result = run_command(plan_command)
+    expect result.exit_code == 0 and read_file("roster.csv") == roster
+    expect result.stdout.lines().filter(line => line.contains(" lends ")).join("\n")
+      == expected.join("\n")
   })
 }
 

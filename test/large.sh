@@ -47,3 +47,25 @@ awk -F, '
     }
   }
 ' depots.csv duties.csv roster.csv summary
+
+# The same week again, with partners that are shared, listed later, short or too small.
+awk -F, 'NR == 1 { print $0 ",borrows_from"; next }
+  { n = NR - 2; print $0 "," (n % 5 == 4 ? "" : "p" (n + 30 + n % 2) % 200) }' depots.csv > partners.csv
+"$PROGRAM" plan --depots partners.csv --duties duties.csv --out partnered.csv > summary
+cmp roster.csv partnered.csv
+
+awk -F, '
+  function reject(why) { print why; failed = 1; exit 1 }
+  FNR == 1 { next }
+  FILENAME == "partners.csv" { spare[$1] = $2; partner[$1] = toupper($4) }
+  FILENAME == "roster.csv" { spare[$1]-- }
+  FILENAME == "summary" && / lends / {
+    split($0, word, " ")
+    lender = word[1]; crews = word[3]; borrower = word[6]
+    if ((spare[lender] -= crews) < 0) reject(lender " lends too many")
+    if ((spare[borrower] += crews) > 0) reject(borrower " borrows too many")
+    if ((word[7] == "(partner)") != (partner[borrower] == lender)) reject("wrongly marked: " $0)
+    if (word[7] == "(partner)") marked++
+  }
+  END { if (!failed && marked == 0) reject("no partner lends") }
+' partners.csv roster.csv summary
