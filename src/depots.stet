@@ -1,5 +1,4 @@
 // Depots and their duties. All times are in minutes.
-import json { Json }
 
 pub const minutes_per_day = 24 * 60
 pub const days_per_week = 7
@@ -42,9 +41,6 @@ pub data Depot {
   duties: List<Duty> = [],
   partner: Size? = none,  // The position, among all the depots, of the one to borrow from first.
 }
-
-// A builder is told nothing of partners, so they can't change its link.
-pub Depot is Json { skip partner }
 
 pub fn Depot.has_limits(self) -> Bool {
   @max_duties is not none or @max_minutes is not none or @max_run is not none

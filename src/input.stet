@@ -83,9 +83,15 @@ pub fn parse_depots(text: Str) -> List<Depot> {
   rows = parse_rows<DepotRow>(text)
   for at, (line, row) in rows {
     invariant found.size == at and have_own_names(found)
-    invariant every key: Text {
-      positions.has(key) == any depot in found { unicode.name_key(depot.name) == key }
+    invariant every done, depot in found {
+      is_depot_in(rows[done].1, depot) and depot.partner is none
     }
+
+    invariant every key, position in positions {
+      position < at and unicode.name_key(rows[position].1.depot) == key
+    }
+
+    invariant every done in 0..at { positions.get(unicode.name_key(rows[done].1.depot)) == done }
 
     name = unicode.name_key(row.depot)
     if positions.has(name) { fail invalid(line, "depot {row.depot} is listed twice") }
@@ -103,6 +109,16 @@ pub fn parse_depots(text: Str) -> List<Depot> {
 
   // A partner may be listed later, so this waits until every depot is known.
   for at, (line, row) in rows {
+    invariant found.size == rows.size and have_own_names(found)
+    invariant every position, depot in found {
+      is_depot_in(rows[position].1, depot)
+        and if position < at {
+          names_partner(rows, position, depot.partner)
+        } else {
+          depot.partner is none
+        }
+    }
+
     name = row.borrows_from else continue
     partner = positions.get(unicode.name_key(name))
       else fail invalid(line, "partner {name} isn't in the depots file")

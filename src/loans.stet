@@ -16,6 +16,15 @@ spec fn balance_after(balances: [Balance], loans: [Loan], depot: Int) -> Int {
   (balances.get(depot) else 0) - lent(loans, depot) + borrowed(loans, depot)
 }
 
+// Whether these are the balances once the loans are made, and each has only moved toward 0.
+spec fn are_left(balances: [Balance], loans: [Loan], left: [Balance]) -> Bool {
+  left.size == balances.size and every depot, balance in balances {
+    min(balance, 0) <= left[depot] <= max(balance, 0)
+      and lent(loans, depot) == max(balance - left[depot], 0)
+      and borrowed(loans, depot) == max(left[depot] - balance, 0)
+  }
+}
+
 // Given the loans before it, this one is from the first depot with most to spare to the first that
 // is shortest, and is as large as both allow.
 spec fn is_in_turn(balances: [Balance], earlier: [Loan], loan: Loan) -> Bool {
@@ -26,6 +35,42 @@ spec fn is_in_turn(balances: [Balance], earlier: [Loan], loan: Loan) -> Bool {
     least <= balance <= most
       and (depot >= loan.lender or balance < most)
       and (depot >= loan.borrower or balance > least)
+  }
+}
+
+spec fn borrowed_from_partner(loans: [Loan], depot: Int) -> Int {
+  loans.sum(loan => if loan.is_from_partner and loan.borrower == depot { loan.crews } else { 0 })
+}
+
+spec fn lacks(balances: [Balance], depot: Int) -> Int { max(-(balances.get(depot) else 0), 0) }
+
+// What the depots that are listed before `end` and have this partner lack between them.
+spec fn asked_of(balances: [Balance], partners: [Size?], partner: Int, end: Int) -> Int {
+  claim result >= 0
+
+  if end <= 0 { return 0 }
+  is_asking = partners.get(end - 1) is some(some(named)) and named == partner
+  asked_of(balances, partners, partner, end - 1)
+    + if is_asking { lacks(balances, end - 1) } else { 0 }
+}
+
+// All that a depot lacks, up to what its partner can spare after the depots listed before it.
+spec fn due_from_partner(balances: [Balance], partners: [Size?], depot: Int) -> Int {
+  some(some(partner)) = partners.get(depot) else return 0
+  spare = (balances.get(partner) else 0) - asked_of(balances, partners, partner, depot)
+  min(lacks(balances, depot), max(spare, 0))
+}
+
+// Partners' loans come first, in their borrowers' order, and each is from its borrower's partner.
+spec fn are_partners_first(partners: [Size?], loans: [Loan]) -> Bool {
+  every turn, loan in loans {
+    if loan.is_from_partner {
+      partners.get(loan.borrower) is some(some(partner))
+        and partner == loan.lender
+        and every earlier in 0..turn {
+          loans[earlier].is_from_partner and loans[earlier].borrower < loan.borrower
+        }
+    }
   }
 }
 
@@ -53,12 +98,35 @@ pub fn propose(balances: [Balance], partners: [Size?]) -> List<Loan> {
   claim (every depot in 0..balances.size { balance_after(balances, result, depot) >= 0 })
     or (every depot in 0..balances.size { balance_after(balances, result, depot) <= 0 })
 
+  claim are_partners_first(partners, result)
+  claim every depot in 0..balances.size {
+    borrowed_from_partner(result, depot) == due_from_partner(balances, partners, depot)
+  }
+
   claim every turn, loan in result {
     loan.is_from_partner or is_in_turn(balances, result[..turn], loan)
   }
 
   var loans = List<Loan>(), left = copy balances
   for borrower, partner in partners {
+    invariant are_left(balances, loans, left)
+    invariant are_partners_first(partners, loans)
+    invariant every loan in loans { loan.is_from_partner and loan.borrower < borrower }
+    invariant every depot, balance in balances {
+      if balance > 0 {
+        left[depot] == max(balance - asked_of(balances, partners, depot, borrower), 0)
+      }
+    }
+
+    invariant every depot in borrower..balances.size {
+      balances[depot] > 0 or left[depot] == balances[depot]
+    }
+
+    invariant every depot in 0..balances.size {
+      borrowed_from_partner(loans, depot)
+        == if depot < borrower { due_from_partner(balances, partners, depot) } else { 0 }
+    }
+
     lender = partner else continue
     if left[lender] > 0 and left[borrower] < 0 {
       loans.push(lend(edit left, lender, borrower, is_from_partner: true))
@@ -66,10 +134,10 @@ pub fn propose(balances: [Balance], partners: [Size?]) -> List<Loan> {
   }
 
   loop {
-    invariant every depot, balance in balances {
-      min(balance, 0) <= left[depot] <= max(balance, 0)
-        and lent(loans, depot) == max(balance - left[depot], 0)
-        and borrowed(loans, depot) == max(left[depot] - balance, 0)
+    invariant are_left(balances, loans, left)
+    invariant are_partners_first(partners, loans)
+    invariant every depot in 0..balances.size {
+      borrowed_from_partner(loans, depot) == due_from_partner(balances, partners, depot)
     }
 
     invariant every turn, loan in loans {

@@ -1,13 +1,25 @@
-// What a builder reads and prints. It's given one Depot as JSON, and answers with the link's rows.
+// What a builder reads and prints. It's given one depot as JSON, and answers with the link's rows.
 // JSON marks its own end, so an answer that was cut short can't pass for a whole one.
 import json { Json }
 import ./builder
-import ./depots { Depot, days_per_week }
+import ./depots { Depot, Duty, MaxDuties, MaxMinutes, MaxRun, Name, Rest, days_per_week }
 import ./links { Slot }
+
+// All of a Depot but its partner, so that naming one can't change a link.
+data Request {
+  name: Name,
+  crews: Size,
+  min_rest: Rest,
+  max_duties: MaxDuties? = none,
+  max_minutes: MaxMinutes? = none,
+  max_run: MaxRun? = none,
+  duties: List<Duty> = [],
+}
 
 type Row = List<Slot> where it.size == days_per_week, "has to have seven days"
 data Answer { rows: List<Row> }
 
+Request is Json
 Answer is Json
 
 // Whether `output` is an answer whose rows, one after another, are these slots.
@@ -20,18 +32,28 @@ pub spec fn is_answer(output: [u8], slots: [Slot]) -> Bool {
 }
 
 pub fn encode_request(depot: Depot) -> Text {
-  claim json.decode<Depot>(result) == Depot { ..depot, partner: none }
+  claim decode_request(result) == Depot { ..depot, partner: none }
 
-  json.encode(depot)
+  Depot { name, crews, min_rest, max_duties, max_minutes, max_run, duties, .. } = depot
+  json.encode(Request { name, crews, min_rest, max_duties, max_minutes, max_run, duties })
+}
+
+fn decode_request(request: [u8]) -> Depot {
+  Request { name, crews, min_rest, max_duties, max_minutes, max_run, duties } =
+    json.decode<Request>(request)
+  Depot { name, crews, min_rest, max_duties, max_minutes, max_run, duties }
+}
+
+// Naming a partner changes no byte of what a builder is sent.
+pub proof fn partner_is_not_sent(depot: Depot, partner: Size?) {
+  claim encode_request(Depot { ..depot, partner }) == encode_request(depot)
 }
 
 // The whole of the built-in builder's work.
 pub fn answer(request: [u8]) -> Text {
-  claim if succeeds {
-    is_answer(result, builder.build(json.decode<Depot>(request)))
-  }
+  claim if succeeds { is_answer(result, builder.build(decode_request(request))) }
 
-  slots = builder.build(json.decode<Depot>(request))
+  slots = builder.build(decode_request(request))
   rows = slots.chunks(days_per_week).map(row => Row(copy row))
   prove rows.size * 7 == slots.size
   proof rows_join_up(rows, slots)

@@ -14,6 +14,10 @@ pub type Roster { pub readonly outcomes: List<Outcome>, pub readonly loans: List
   claim every position, outcome in @outcomes {
     borrowed(@loans, position) <= max(-spare_crews(outcome, [], position), 0)
   }
+  // A loan that's marked as a partner's is from its borrower's own partner.
+  claim every loan in @loans {
+    if loan.is_from_partner { @outcomes[loan.borrower].depot().partner == loan.lender }
+  }
   // No depot is left short while another has a crew to spare.
   claim (every position, outcome in @outcomes { spare_crews(outcome, @loans, position) >= 0 })
     or (every position, outcome in @outcomes { spare_crews(outcome, @loans, position) <= 0 })
