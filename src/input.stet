@@ -110,6 +110,8 @@ pub fn parse_depots(text: Str) -> List<Depot> {
   // A partner may be listed later, so this waits until every depot is known.
   for at, (line, row) in rows {
     invariant found.size == rows.size and have_own_names(found)
+
+    // The depots so far have their partners, and nothing else has changed.
     invariant every position, depot in found {
       is_depot_in(rows[position].1, depot)
         and if position < at {

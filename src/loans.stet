@@ -110,16 +110,11 @@ pub fn propose(balances: [Balance], partners: [Size?]) -> List<Loan> {
   var loans = List<Loan>(), left = copy balances
   for borrower, partner in partners {
     invariant are_left(balances, loans, left)
-    invariant are_partners_first(partners, loans)
     invariant every loan in loans { loan.is_from_partner and loan.borrower < borrower }
     invariant every depot, balance in balances {
       if balance > 0 {
         left[depot] == max(balance - asked_of(balances, partners, depot, borrower), 0)
       }
-    }
-
-    invariant every depot in borrower..balances.size {
-      balances[depot] > 0 or left[depot] == balances[depot]
     }
 
     invariant every depot in 0..balances.size {
@@ -135,11 +130,6 @@ pub fn propose(balances: [Balance], partners: [Size?]) -> List<Loan> {
 
   loop {
     invariant are_left(balances, loans, left)
-    invariant are_partners_first(partners, loans)
-    invariant every depot in 0..balances.size {
-      borrowed_from_partner(loans, depot) == due_from_partner(balances, partners, depot)
-    }
-
     invariant every turn, loan in loans {
       loan.is_from_partner or is_in_turn(balances, loans[..turn], loan)
     }
