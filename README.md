@@ -30,11 +30,20 @@ All three are CSV in UTF-8, with a header. Times are in minutes. Every row, the 
 
 | File | Columns |
 |-|-|
-| Depots | `depot`, `crews` (how many it has), `min_rest` (at most a week, 10080), and any of the working limits below |
+| Depots | `depot`, `crews` (how many it has), `min_rest` (at most a week, 10080), and any of the working limits below, and `borrows_from` (its partner) |
 | Duties | `duty`, `depot`, `day` (`mon` to `sun`), `sign_on` (0 to 1439), `sign_off` (after `sign_on`, and at most 2880) |
 | Roster | `depot`, `row`, and `mon` to `sun`, each a duty's name or empty for a rest day |
 
 Both of a duty's times count from the midnight that begins its day, so 22:00 to 06:00 is `1320,1800`. A `sign_on`, `sign_off`, `min_rest` or `max_minutes` of two or more digits can't start with 0, so a clock time such as `0800` is refused.
+
+## Partners
+The optional column `borrows_from` names the depot to borrow from first, and an empty cell means no partner. It has to be another depot in the file, listed earlier or later. Naming partners changes only the loans.
+
+In the order of the depots file, each depot that's short borrows what it lacks from its partner, but never more than the partner still has to spare. The other loans are then made from what's left, including any shortage that a partner couldn't cover: the depot that's shortest borrows from the one with most to spare. A depot whose partner failed borrows as if it had none. Partners' loans are listed first and marked, and the table counts both kinds.
+
+    Proposed loans:
+      Ashford lends 2 crews to Dover (partner)
+      Brighton lends 1 crew to Rye
 
 ## Working limits
 Each of these columns of the depots file is optional, and an empty cell means no such limit. Reaching a limit is allowed.
@@ -77,7 +86,7 @@ An ordinary depot of 1,000 duties takes under 0.1 seconds, or about half a secon
 - A spreadsheet that opens the roster may alter a name such as `007`, `1E05` or `1-2`.
 
 ## Using another builder
-`--builder PROGRAM` runs that program for each depot in place of the built-in one, which is `roster link`. A builder reads its depot as JSON, prints the link's rows and exits with 0. The JSON has each limit that's set, under its column's name, and a link that breaks one fails its depot. A row has seven days from Monday, each a position in `duties`, or null for a rest day.
+`--builder PROGRAM` runs that program for each depot in place of the built-in one, which is `roster link`. A builder reads its depot as JSON, prints the link's rows and exits with 0. The JSON has each limit that's set, under its column's name, and a link that breaks one fails its depot. It has nothing on partners. A row has seven days from Monday, each a position in `duties`, or null for a rest day.
 
     $ echo '{"name":"Rye","crews":1,"min_rest":720,"duties":[{"name":"R1","day":"tue","sign_on":360,"sign_off":840}]}' | out/roster link
     {"rows":[[null,0,null,null,null,null,null]]}
@@ -95,18 +104,19 @@ These are **proved**, from the input files to the output:
 
 | What's proved | Where the proof stops |
 |-|-|
-| Each line of an input file after the header, unless it's blank, is read as exactly one row, in order, or the file is refused. That's about the file as it was given. | Which files can be read is only tested, as is all that happens within a line: splitting it into cells, ignoring spaces and other columns, turning cells into names and numbers, and refusing line breaks, clock times, bad limits and misspelled ones. |
-| The builders are run for the depots file's depots, with their crews, minimum rest and limits. Each row of the duties file reaches the depot that it names, once, with its name, day and times unchanged, and no two depots share a duty. A row that can be read is refused only for a repeated name, an unknown depot, a sign-off that isn't after its sign-on or a duty that's longer than `max_minutes`. | It starts from those rows. Which names count as the same is only tested. |
-| A builder is sent only its own depot. The depot gets a link exactly when that builder ended by itself with exit code 0, left nothing running, and printed a valid link within the size limit. It's the link that was printed. So nothing from a builder that crashed or timed out is merged. | It starts from what the `children` library reports of each builder's output and ending. The reason that's given for a failure is only tested. |
-| A lender keeps a crew for every row of its own link. No depot borrows more than it lacks, and none is left short while another has a crew to spare. A failed depot neither lends nor borrows. | The order of the loans is proved from each depot's number of spare crews, and is only tested for a whole roster. |
+| Each line of an input file after the header, unless it's blank, is read as exactly one row, in order, or the file is refused. That's about the file as it was given. | Which files can be read is only tested, as is all that happens within a line: splitting it into cells, ignoring spaces and other columns, turning cells into names and numbers, and refusing line breaks, clock times, bad limits, misspelled ones and repeated columns. |
+| The builders are run for the depots file's depots, with their crews, minimum rest and limits. Each depot's partner is the other depot that its row names, if any. Each row of the duties file reaches the depot that it names, once, with its name, day and times unchanged, and no two depots share a duty. A row that can be read is refused only for a repeated name, an unknown depot or partner, a depot that's its own partner, a sign-off that isn't after its sign-on or a duty that's longer than `max_minutes`. | It starts from those rows. Which names count as the same is only tested. |
+| A builder is sent only its own depot, and exactly the same whatever its partner. The depot gets a link exactly when that builder ended by itself with exit code 0, left nothing running, and printed a valid link within the size limit. It's the link that was printed. So nothing from a builder that crashed or timed out is merged. | It starts from what the `children` library reports of each builder's output and ending. The reason that's given for a failure is only tested. |
+| A lender keeps a crew for every row of its own link. No depot borrows more than it lacks, and none is left short while another has a crew to spare. All of that counts both kinds of loan. A failed depot neither lends nor borrows. A loan that's marked as a partner's is from its borrower's partner. | The order of the loans, and that each depot first gets all that its partner can still spare of what it lacks, are proved from each depot's partner and number of spare crews. They're only tested for a whole roster. |
 | The text that's saved to `--out` reads back as a header and the rows of those links, in order, with nothing else. No cell of it would run as a formula. | It ends where that text is handed to `io.save`. A name that looks like a number or a phone number, such as `-5`, doesn't count as a formula. |
 | If there are depots and every builder fails, nothing is saved. Any other run that finishes has saved the roster. | It doesn't cover what a `--builder` program does to files itself. |
 | No valid link has fewer rows than its depot's floor. | That the floor is as high as its definition says is only tested. |
-| A run that finishes has printed the summary. The summary has each depot's figures, lists exactly those loans and the depots that may have more rows than needed, with their floors, and names every failed depot. | The table's cells are proved, but lining them up in columns is only tested. |
+| A run that finishes has printed the summary. The summary has each depot's figures, lists exactly those loans, with partners' marked, and the depots that may have more rows than needed, with their floors, and names every failed depot. | The table's cells are proved, but lining them up in columns is only tested. |
 
 These are **only tested**:
 - The built-in builder always finds a link that passes those checks. That's tried on generated depots, including ones of 40 to 200 duties, and on one of 100,000. For up to six duties, its rows are also compared with a search of every order.
 - With limits, it always finds a valid link too, and the same one each time. That's tried on generated depots with tight limits, and on ordinary weeks of up to 100,000 duties, which also show how close it comes to the floor. For up to eight duties, a search of every way to fill one row fewer finds nothing, on depots that are small enough for that search.
+- The roster is the same with partners as without. That's tried on generated depots, and on 200 depots with 200,000 duties.
 - The builders run at once, one that hangs or crashes doesn't hold up the others, and late ones are killed with whatever they started.
 - The exit codes, the messages on standard error, and that `--out` can't be an input file.
 - A kill, a power cut or a failing disk leaves the old roster or the new one.
