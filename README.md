@@ -104,14 +104,15 @@ These are **proved**, from the input files to the output:
 
 | What's proved | Where the proof stops |
 |-|-|
-| Each line of an input file after the header, unless it's blank, is read as exactly one row, in order, or the file is refused. That's about the file as it was given. | Which files can be read is only tested, as is all that happens within a line: splitting it into cells, ignoring spaces and other columns, turning cells into names and numbers, and refusing line breaks, clock times, bad limits, misspelled ones and repeated columns. |
+| Each line of an input file after the header, unless it's blank, is read as exactly one row, in order, or the file is refused. That's about the file as it was given. | Which files can be read is only tested, as is all that happens within a line: splitting it into cells, finding columns by their headings, ignoring spaces and other columns, turning cells into names and numbers, and refusing line breaks, clock times, bad limits, misspelled ones and repeated columns. |
 | The builders are run for the depots file's depots, with their crews, minimum rest and limits. Each depot's partner is the other depot that its row names, if any. Each row of the duties file reaches the depot that it names, once, with its name, day and times unchanged, and no two depots share a duty. A row that can be read is refused only for a repeated name, an unknown depot or partner, a depot that's its own partner, a sign-off that isn't after its sign-on or a duty that's longer than `max_minutes`. | It starts from those rows. Which names count as the same is only tested. |
-| A builder is sent only its own depot, and exactly the same whatever its partner. The depot gets a link exactly when that builder ended by itself with exit code 0, left nothing running, and printed a valid link within the size limit. It's the link that was printed. So nothing from a builder that crashed or timed out is merged. | It starts from what the `children` library reports of each builder's output and ending. The reason that's given for a failure is only tested. |
-| A lender keeps a crew for every row of its own link. No depot borrows more than it lacks, and none is left short while another has a crew to spare. All of that counts both kinds of loan. A failed depot neither lends nor borrows. A loan that's marked as a partner's is from its borrower's partner. | The order of the loans, and that each depot first gets all that its partner can still spare of what it lacks, are proved from each depot's partner and number of spare crews. They're only tested for a whole roster. |
-| The text that's saved to `--out` reads back as a header and the rows of those links, in order, with nothing else. No cell of it would run as a formula. | It ends where that text is handed to `io.save`. A name that looks like a number or a phone number, such as `-5`, doesn't count as a formula. |
-| If there are depots and every builder fails, nothing is saved. Any other run that finishes has saved the roster. | It doesn't cover what a `--builder` program does to files itself. |
+| A builder is sent only its own depot, and naming a partner doesn't change what it's sent. The depot gets a link exactly when that builder ended by itself with exit code 0, left nothing running, and printed a valid link within the size limit. It's the link that was printed. So nothing from a builder that crashed or timed out is merged. | It starts from what the `children` library reports of each builder's output and ending. These are only tested: that `--builder` and `--time-limit` are obeyed, that the size limit is 1 MiB plus 1 KiB for each duty, and the reason that's given for a failure. |
+| A failed depot neither lends nor borrows. Among the others, a lender keeps a crew for every row of its own link, no depot borrows more than it lacks, and none is left short while another has a crew to spare. That counts partners' loans and the rest together. A loan that's marked as a partner's is from its borrower's partner. | It starts from the depots and their links. |
+| A short depot first borrows what it lacks from its partner, as far as the partner can still spare it. Loans are made in the order that's given under Partners. | It starts from a list of each depot's partner and spare crews. That a run makes that list correctly, and keeps the loans' order and marks, is only tested. |
+| The text that's saved to `--out` reads back as a header and the rows of those links, in order, with nothing else. No cell of it would run as a formula, since a `'` is added to any name that would. | It ends where that text is handed to `io.save`. A name that looks like a number or a phone number, such as `-5`, doesn't count as a formula. |
+| If there are depots and every builder fails, nothing is saved. Any other run that gets to its end, with no error in its input or output, has saved the roster. | It doesn't cover what a `--builder` program does to files itself. |
 | No valid link has fewer rows than its depot's floor. | That the floor is as high as its definition says is only tested. |
-| A run that finishes has printed the summary. The summary has each depot's figures, lists exactly those loans, with partners' marked, and the depots that may have more rows than needed, with their floors, and names every failed depot. | The table's cells are proved, but lining them up in columns is only tested. |
+| A run that gets to its end has printed the summary. That has each depot's figures and exactly the loans that were proposed, with partners' loans marked. It lists the depots that may have more rows than needed, with their floors, and names every failed depot. | The table's cells are proved, but lining them up in columns is only tested. |
 
 These are **only tested**:
 - The built-in builder always finds a link that passes those checks. That's tried on generated depots, including ones of 40 to 200 duties, and on one of 100,000. For up to six duties, its rows are also compared with a search of every order.
