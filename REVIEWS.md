@@ -51,3 +51,55 @@ Two lines of NOTES.md are a little off, to no harm. If `--out` is the `--builder
 - 22 builders in one run, good ones among those that crash, hang, flood, leave processes behind or print bad JSON.
 - `--out` through links, to a folder and to a full disk. Input from pipes, and input emptied during a run. Six runs at once, and runs that were killed or suspended.
 - 2,000 depots, depots of 30,000 duties under extreme limits, and running out of open files.
+
+## 2027-01-07, a second look, at c7dbbfb
+One more bug was found. The code hasn't changed since the review above, so its bug and questions still stand. Runs were on four cores, and the bug shows with both `stet build` and `stet release`.
+
+### Bug: with many busy builders, the time limit comes late, and late answers are merged
+**Input.** N depots, and a builder that computes for about T seconds before it answers. The depots have no duties, to keep this short.
+
+    N=500 T=30
+    (echo depot,crews,min_rest; seq -f 'P%g,1,720' $N) > depots.csv
+    echo duty,depot,day,sign_on,sign_off > duties.csv
+    cat > busy <<END
+    #!/bin/bash
+    read -r request
+    while ((SECONDS < $T)); do :; done
+    echo '{"rows":[]}'
+    END
+    chmod +x busy
+    time tmp/main plan --depots depots.csv --duties duties.csv --out roster.csv --builder ./busy --time-limit 5s
+
+**The right answer** is that every depot fails after about 5 seconds, and nothing is written. SPEC.md says that the command "abandons any that run past a time limit", and that such a depot contributes no links. NOTES.md says that such a builder "is killed at once".
+
+**What it did.** It ran for 30 seconds, took the answers of most of the builders as if they were on time, and wrote the roster. Builders that are stuck in a loop hold it up for over a minute.
+
+| N | T | Time limit | The run took | Late answers taken |
+|-|-|-|-|-|
+| 50 | 100 | 5s | 6 seconds | none |
+| 200 | 10 | 5s | 10 seconds | 146 to 151 |
+| 200 | 100 | 5s | 16 seconds, or 40 on one core | none |
+| 500 | 30 | 5s | 30 seconds | 349 to 383 |
+| 500 | 100 | 5s | 70 seconds | none |
+| 200 | 65 | 60s | 65 seconds | 149 |
+| 500 | 200 | 60s | 126 seconds | none |
+
+The machine can do better: a Python script started 500 of these builders and had killed them all at 5.0 seconds. With 500 builders that sleep, the run takes 6 seconds. The built-in builder is affected too: the first review's input, with 200 depots and a limit of 5s, took 15 seconds.
+
+It takes a hundred or more builders to matter, and late links are still checked, so no invalid one gets in. Whoever fixes it should know that the first review's bug may then fail more depots.
+
+### For the owner to decide
+Each of these was tried.
+1. **A builder's helper that ends just after it fails the depot, sometimes at random.** A script that logs with `exec 2> >(tee -a log >&2)` and then runs `roster link` lost one or two of the three example depots in 11 of 20 runs. A Python builder that uses a `multiprocessing` pool, in its `spawn` mode, lost two or three in every run. Both print a valid link and exit with 0. The reason given is "left a process running", as NOTES.md says, and the roster is replaced if any depot is left. Should helpers get a moment to end?
+2. **Removing a limit can cost a crew.** Take 30 duties, where duty k (from 0) is on day k % 7, signs on at 360, 840 or 1320 by k % 3, and lasts 420 + 37k % 151 minutes. With 6 crews, a rest of 720 and limits of 5, 2640 and 4, the depot is covered. With `max_minutes` left empty it takes 7 rows and is "1 short", though the first link is still valid. The summary does list it as having more rows than its floor. Of 2,500 generated weeks with varied limits, 22 did better under a tighter one, by up to two rows. Is that close enough?
+3. **One talkative builder can time out the others, if standard error isn't being read,** as under a pager. With 1 MB from one builder and a line from each of the others, all three ran past the time limit. Should rule 6 cover that?
+4. **More names that look the same count as two.** `D 1` listed again with two spaces, or with a no-break space, is given to a second crew without a warning. `IŞIK` and `Işık` are two depots. This goes with question 5 above.
+
+### What else was tried, with nothing found
+- 20,000 depots of up to eight duties with odd times and limits, against a separate search that always ran to its end. Every link had the fewest rows.
+- 6,000 depots of 9 to 14 duties against that search, which ended for 82% of them. It beat seven odd depots by one row, and no ordinary one.
+- 3,000 weeks of up to 300 duties under the usual limits. Varied times nearly always reached the floor, and weeks of just three to eight shifts ended up to 12 rows above it. Shuffling the duties saved a row once.
+- 300 depots of 1,000 duties under mixed limits, which took at most 0.6 seconds each, and depots of 100,000, which took at most 12. A million duties without limits took 2.
+- Builders that signal their own group, stop themselves, use the terminal, or print JSON that's doubled, very deep or full of escape codes. 100 that flood at once, among good ones.
+- Interrupts to the program and to its group, `nohup`, closed standard streams, an empty environment, and the program's file deleted during a run.
+- `--out` as standard output or a hard link to an input, odd values of `--time-limit` and `--builder`, and about 80 more odd files.
