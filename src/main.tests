@@ -164,6 +164,34 @@ test "bad input is refused, and changes nothing" with scenarios {
   })
 }
 
+fn expect_repeat_refused(command: Str, option: Str) {
+  result = run_command(command)
+  expect result.exit_code == 2 and result.stdout == ""
+  expect result.stderr.contains("{option} was given twice")
+  expect read_file("roster.csv") == "last week's" and Exec.spawn never called
+}
+
+test "a second duties file is refused, and doesn't take the place of the first" with scenarios {
+  columns = "duty,depot,day,sign_on,sign_off\n"
+  with_tool(() => {
+    write_file("depots.csv", "depot,crews,min_rest\nNorth,1,720\nSouth,1,720\n")
+    write_file("north.csv", "{columns}N1,North,mon,360,840\n")
+    write_file("south.csv", "{columns}S1,South,mon,360,840\nS2,South,mon,420,900\n")
+    expect_repeat_refused(
+      "plan --depots depots.csv --duties north.csv --duties south.csv --out roster.csv",
+      "--duties",
+    )
+  })
+}
+
+test "any option that's given twice is refused, even with the same value" with scenarios {
+  command = "{plan_command} --time-limit 30s --builder other"
+  words = command.words().list()
+  at = 1 + 2 * each(0..5)
+  (option, value) = (words[at], words[at + 1])
+  with_tool(() => expect_repeat_refused("{command} {option}{each(" ", "=")}{value}", option))
+}
+
 test "ditto marks are refused in either file, before any builder starts" with scenarios {
   duties = """
     duty,depot,day,sign_on,sign_off,note
