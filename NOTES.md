@@ -17,6 +17,7 @@
 11. No valid link has fewer rows than a floor that the summary gives.
 12. Naming partners changes the loans, and never the roster.
 13. No depot borrows more crews than it lacks, counting both kinds of loan.
+14. No option that's given is dropped without a word.
 
 ## Other rules
 - A duty is known by its name and its day, across all depots. The same name may be used on other days, but a second one on the same day is refused, even at another depot.

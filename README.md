@@ -16,7 +16,7 @@ That writes the roster and prints a summary. A depot needs one crew for each row
     Proposed loans:
       Ashford lends 1 crew to Dover
 
-`--time-limit 30s` sets how long each builder may take, which is 60s by default. A depot whose builder fails is named with the reason, and is left out of the roster and the loans.
+`--time-limit 30s` sets how long each builder may take, which is 60s by default. A depot whose builder fails is named with the reason, and is left out of the roster and the loans. An option that's given twice is refused, even with the same value.
 
 | Exit code | Meaning |
 |-|-|
@@ -119,7 +119,7 @@ These are **only tested**:
 - With limits, it always finds a valid link too, and the same one each time. That's tried on generated depots with tight limits, and on ordinary weeks of up to 100,000 duties, which also show how close it comes to the floor. For up to eight duties, a search of every way to fill one row fewer finds nothing, on depots that are small enough for that search.
 - The roster is the same with partners as without. That's tried on generated depots, and on 200 depots with 200,000 duties.
 - The builders run at once, one that hangs or crashes doesn't hold up the others, and late ones are killed with whatever they started.
-- The exit codes, the messages on standard error, and that `--out` can't be an input file.
+- The exit codes, the messages on standard error, that a repeated option is refused, and that `--out` can't be an input file.
 - A kill, a power cut or a failing disk leaves the old roster or the new one.
 
 Without limits, 200 depots with 200,000 duties take under a second, and 69 MB in the largest process. With limits, 200 depots of 1,000 duties take 2 seconds on four cores, or 20 if no floor can be reached.

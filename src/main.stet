@@ -170,7 +170,7 @@ fn run(action: Action) -> Exit {
 }
 
 fn main() -> u8 {
-  action = cli.read<Action>("roster") catch e { return cli.report(e) }
+  action = cli.read<Action>("roster", reject_repeats: true) catch e { return cli.report(e) }
   exit = run(action) catch failure {
     return io.report(failure.exit.code, "roster: {system.unquoted_line(failure.message)}")
   }
