@@ -248,6 +248,38 @@ test "clock times are refused in either file" with scenarios {
   })
 }
 
+test "a rest in hours is refused" with scenarios {
+  problem = "min_rest: can't be 1 to 59 (times are in minutes, so 12 hours is 720)"
+  with_tool(() => {
+    write_file("depots.csv", "depot,crews,min_rest\nAshford,2,12\n")
+    write_file(
+      "duties.csv",
+      "duty,depot,day,sign_on,sign_off\nAL,Ashford,mon,840,1320\nAE,Ashford,tue,240,720\n",
+    )
+    expect_refusal(plan_command, "depots.csv: {problem}, on line 2")
+
+    write_file("depots.csv", "depot,crews,min_rest\nRye,1,720\nAshford,1,{each(1, 59)}\n")
+    expect_refusal(plan_command, "depots.csv: {problem}, on line 3")
+  })
+}
+
+test "a rest of 0 or 60 is kept to the minute" with scenarios {
+  duties = turn("R1", "Rye", "mon", 1320, 1800)
+    + turn("R2", "Rye", "tue", 420, 900)
+    + turn("D1", "Deal", "mon", 1320, 1800)
+    + turn("D2", "Deal", "tue", 419, 900)
+    + turn("L1", "Lydd", "mon", 1320, 1800)
+    + turn("L2", "Lydd", "tue", 360, 900)
+  summary = """
+    Depot  Duties  Crews  Rows  Lends  Borrows  Result
+    Rye         2      2     1      0        0  1 spare
+    Deal        2      2     2      0        0  covered
+    Lydd        2      2     1      0        0  1 spare
+
+    """
+  expect_summary("depot,crews,min_rest\nRye,2,60\nDeal,2,60\nLydd,2,0\n", duties, summary)
+}
+
 test "a time may be a plain 0, and other columns may start with one" with scenarios {
   duties = "duty,depot,day,sign_on,sign_off,note\r\n"
     + "007,Rye,mon,0,480,\"Shed, then \"\"A\"\" road\"\r\n\r\n008,Rye,tue,60,540,0600"
@@ -732,6 +764,15 @@ test "link answers one depot's request" with scenarios {
 
     cut_short = run_command("link", input: request.first_bytes(60))
     expect cut_short.exit_code == 2 and cut_short.stdout == ""
+  })
+}
+
+test "link takes a rest of under an hour" with scenarios {
+  duty = `{"name":"R1","day":"tue","sign_on":360,"sign_off":840}`
+  request = `{"name":"Rye","crews":1,"min_rest":12,"duties":[` + duty + "]}"
+  with_tool(() => {
+    expect run_command("link", input: request)
+      == CommandResult { stdout: `{"rows":[[null,0,null,null,null,null,null]]}` + "\n" }
   })
 }
 
