@@ -53,6 +53,11 @@ claim before io.save(_, _, _) {
   any runner.build_links(_, _, _) returned all_outcomes { not have_all_failed(all_outcomes) }
 }
 
+// A depot that asks for any rest is never planned with less than an hour of it.
+claim before runner.build_links(given, _, _) {
+  every depot in given { depot.min_rest == 0 or depot.min_rest >= 60 }
+}
+
 claim before runner.build_links(_, _, _) { not runner.build_links called }
 claim never uses programs except [runner.build_links]
 claim never uses files except [files.read, io.save, exec.start]
