@@ -26,7 +26,7 @@
 - A column that's needed can't be there twice, though other columns may share a heading.
 - A lone CR counts as a line break, so it's refused even between quotes. A line is blank only if it's empty, so one of just spaces or commas is refused.
 - The rule against a 0 in front of a time looks at just its digits, so `+0800`, `00` and `0.0` are refused too. `roster link` has no such rule.
-- A time with a decimal point is read as minutes, without a warning, so `360.0` is 360 and `8.00` is 8.
+- A time with a decimal point is read as minutes, without a warning, so `360.0` is 360 and `8.00` is 8. So a `min_rest` of `12.00` is refused, like `12`. `roster link` takes any rest from 0 to 10080.
 - `--out` can't be the depots file or the duties file. Any other file there is replaced, even the builder.
 - A row has at most one duty on each day. Every week is 10,080 minutes long.
 - The minimum rest applies between any two duties, even across rest days.

@@ -30,11 +30,11 @@ All three are CSV in UTF-8, with a header. Times are in minutes. Every row, the 
 
 | File | Columns |
 |-|-|
-| Depots | `depot`, `crews` (how many it has), `min_rest` (at most a week, 10080), and any of the working limits below, and `borrows_from` (its partner) |
+| Depots | `depot`, `crews` (how many it has), `min_rest` (0, or from 60 to a week, 10080), and any of the working limits below, and `borrows_from` (its partner) |
 | Duties | `duty`, `depot`, `day` (`mon` to `sun`), `sign_on` (0 to 1439), `sign_off` (after `sign_on`, and at most 2880) |
 | Roster | `depot`, `row`, and `mon` to `sun`, each a duty's name or empty for a rest day |
 
-Both of a duty's times count from the midnight that begins its day, so 22:00 to 06:00 is `1320,1800`. A `sign_on`, `sign_off`, `min_rest` or `max_minutes` of two or more digits can't start with 0, so a clock time such as `0800` is refused.
+Both of a duty's times count from the midnight that begins its day, so 22:00 to 06:00 is `1320,1800`. A `sign_on`, `sign_off`, `min_rest` or `max_minutes` of two or more digits can't start with 0, so a clock time such as `0800` is refused. So is a `min_rest` from 1 to 59, which is likely to be in hours.
 
 ## Partners
 The optional column `borrows_from` names the depot to borrow from first, and an empty cell means no partner. It has to be another depot in the file, listed earlier or later. Naming partners changes only the loans.
@@ -105,7 +105,7 @@ These are **proved**, from the input files to the output:
 | What's proved | Where the proof stops |
 |-|-|
 | Each line of an input file after the header, unless it's blank, is read as exactly one row, in order, or the file is refused. That's about the file as it was given. | Which files can be read is only tested, as is all that happens within a line: splitting it into cells, finding columns by their headings, ignoring spaces and other columns, turning cells into names and numbers, and refusing line breaks, clock times, bad limits, misspelled ones and repeated columns. |
-| The builders are run for the depots file's depots, with their crews, minimum rest and limits. Each depot's partner is the other depot that its row names, if any. Each row of the duties file reaches the depot that it names, once, with its name, day and times unchanged, and no two depots share a duty. A row that can be read is refused only for a repeated name, an unknown depot or partner, a depot that's its own partner, a sign-off that isn't after its sign-on or a duty that's longer than `max_minutes`. | It starts from those rows. Which names count as the same is only tested. |
+| The builders are run for the depots file's depots, with their crews, minimum rest and limits, and never with a rest of 1 to 59 minutes. Each depot's partner is the other depot that its row names, if any. Each row of the duties file reaches the depot that it names, once, with its name, day and times unchanged, and no two depots share a duty. A row that can be read is refused only for a repeated name, an unknown depot or partner, a depot that's its own partner, a sign-off that isn't after its sign-on or a duty that's longer than `max_minutes`. | It starts from those rows. Which names count as the same is only tested. |
 | A builder is sent only its own depot, and naming a partner doesn't change what it's sent. The depot gets a link exactly when that builder ended by itself with exit code 0, left nothing running, and printed a valid link within the size limit. It's the link that was printed. So nothing from a builder that crashed or timed out is merged. | It starts from what the `children` library reports of each builder's output and ending. These are only tested: that `--builder` and `--time-limit` are obeyed, that the size limit is 1 MiB plus 1 KiB for each duty, and the reason that's given for a failure. |
 | A failed depot neither lends nor borrows. Among the others, a lender keeps a crew for every row of its own link, no depot borrows more than it lacks, and none is left short while another has a crew to spare. That counts partners' loans and the rest together. A loan that's marked as a partner's is from its borrower's partner. | It starts from the depots and their links. |
 | A short depot first borrows what it lacks from its partner, as far as the partner can still spare it. Loans are made in the order that's given under Partners. | It starts from a list of each depot's partner and spare crews. That a run makes that list correctly, and keeps the loans' order and marks, is only tested. |

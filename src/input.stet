@@ -4,10 +4,14 @@ import system
 import unicode
 import ./depots { Day, Depot, Duty, MaxDuties, MaxMinutes, MaxRun, Name, Rest, SignOff, SignOn }
 
+// Nobody asks for so short a rest, so whoever wrote it meant hours.
+type GivenRest = Rest
+  where it == 0 or it >= 60, "can't be 1 to 59 (times are in minutes, so 12 hours is 720)"
+
 data DepotRow {
   depot: Name,
   crews: Size,
-  min_rest: Rest,
+  min_rest: GivenRest,
   max_duties: MaxDuties?,
   max_minutes: MaxMinutes?,
   max_run: MaxRun?,

@@ -183,7 +183,7 @@ test "a line break in any cell is refused, at the line where its row starts" (se
 }
 
 // The csv library reads all of these forms as whole numbers.
-test "a time is read as minutes, unless it's written with a 0 in front" (
+test "a time is read as minutes, unless it has a 0 in front or is a rest in hours" (
   minutes: SignOn,
   seed: u32,
 ) {
@@ -210,15 +210,20 @@ test "a time is read as minutes, unless it's written with a 0 in front" (
     edit rng,
   )
   is_plain = zeros == "" and (times[column] > 0 or fraction == "")
+  is_in_hours = 1 <= times["min_rest"] <= 59
   found = read_both(depots_text, duties_text) catch e {
-    expect not is_plain
-    expect e.message
-      == "{column}: can't start with 0, on line 2 (times are in minutes, so 08:00 is 480)"
+    if is_plain {
+      expect is_in_hours and e.message.starts_with("min_rest: can't be 1 to 59")
+    } else {
+      expect e.message
+        == "{column}: can't start with 0, on line 2 (times are in minutes, so 08:00 is 480)"
+    }
+
     return
   }
 
   duty = Duty { name: "0800", day: :mon, sign_on: times["sign_on"], sign_off: times["sign_off"] }
-  expect is_plain
+  expect is_plain and not is_in_hours
   expect found == [Depot { name: "007", crews: 1, min_rest: times["min_rest"], duties: [duty] }]
 }
 
@@ -239,6 +244,8 @@ test depots_problem {
   "A,1,720\na,2,720" => "depot a is listed twice, on line 3"
   "A,-1,720"         => "crews: must be at least 0, and not too large, on line 2"
   "A,1,10081"        => "min_rest: must be 0 to 10080, on line 2"
+  "A,1,-1"           => "min_rest: must be 0 to 10080, on line 2"
+  "A,1,12.00"        => "min_rest: can't be 1 to 59 (times are in minutes, so 12 hours is 720), on line 2"
   " ,1,720"          => "depot: can't be blank, on line 2"
   "A\tB,1,720"       => "depot: can't have a control character, on line 2"
   "A,1"              => "a row has a different number of cells than the header, on line 2"
