@@ -465,6 +465,31 @@ test "an ordinary week of 191 duties reaches its floor" with scenarios {
   )
 }
 
+test "with time to spare, hard limits get the whole search" with scenarios {
+  var duties = ""
+  for k in 0..100 {
+    sign_on = [360, 840, 1320][k % 3]
+    duties += turn("D{k}", "Ashford", every_day.words().list()[k % 7], sign_on, sign_on + 540)
+  }
+
+  summary = """
+    Depot    Duties  Crews  Rows  Lends  Borrows  Result
+    Ashford     100     26    25      0        0  1 spare
+
+    May have more rows than needed:
+      Ashford: 25 rows, and no link has fewer than 21
+
+    """
+  with_tool(() => {
+    write_file(
+      "depots.csv",
+      "depot,crews,min_rest,max_duties,max_minutes,max_run\nAshford,26,720,5,2640,6\n",
+    )
+    write_file("duties.csv", "duty,depot,day,sign_on,sign_off\n{duties}")
+    expect run_command("{plan_command} --time-limit 8s") == CommandResult { stdout: summary }
+  })
+}
+
 test "a misspelled limit is refused" with scenarios {
   with_tool(() => {
     write_file("depots.csv", "depot,crews,min_rest,max_duties,max_hours\nRye,2,720,5,44\n")

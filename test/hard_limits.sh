@@ -1,0 +1,34 @@
+#!/bin/sh
+# Hard limits may cost a depot rows, but never its link. A run exits with 0 only if every depot has
+# a valid one.
+set -eu
+
+one_core=$(awk '/^Cpus_allowed_list/ { print $2 + 0 }' /proc/self/status)
+
+# week DEPOTS DUTIES LIMITS: gives each depot that many nine-hour earlies, lates and nights.
+week() {
+  awk -v depots="$1" -v duties="$2" -v limits="$3" 'BEGIN {
+    split("mon tue wed thu fri sat sun", days)
+    split("360 840 1320", sign_ons)
+    print "depot,crews,min_rest,max_duties,max_minutes,max_run" > "depots.csv"
+    print "duty,depot,day,sign_on,sign_off" > "duties.csv"
+    for (depot = 0; depot < depots; depot++) {
+      print "P" depot ",260,720," limits > "depots.csv"
+      for (k = 0; k < duties; k++) {
+        on = sign_ons[1 + k % 3]
+        print "D" depot "_" k ",P" depot "," days[1 + k % 7] "," on "," on + 540 > "duties.csv"
+      }
+    }
+  }'
+}
+
+plan() { "$PROGRAM" plan --depots depots.csv --duties duties.csv --out roster.csv "$@" > summary; }
+
+# Five of these duties don't fit in a row, so the floor is out of reach.
+week 100 1000 5,2640,6
+plan --time-limit 10s
+test "$(grep -c 'rows, and no link has fewer than 205' summary)" = 100
+
+taskset -cp "$one_core" $$ > /dev/null
+week 200 1000 5,2640,6
+plan --time-limit 15s
