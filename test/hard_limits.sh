@@ -32,3 +32,27 @@ test "$(grep -c 'rows, and no link has fewer than 205' summary)" = 100
 taskset -cp "$one_core" $$ > /dev/null
 week 200 1000 5,2640,6
 plan --time-limit 15s
+
+# Whatever the limits, a few times what a week takes without them is enough, even for a script that
+# runs the built-in builder.
+printf '#!/bin/sh\n"$PROGRAM" link\n' > script
+chmod +x script
+seed=1
+draw() { seed=$((seed * 16807 % 2147483647)); drawn=$(($1 + seed % ($2 - $1 + 1))); }
+for builder in '' '--builder ./script'; do
+  for depots in 1 10 100; do
+    draw 20000 60000; duties=$((drawn / depots))
+    draw 1 7; limits=$drawn
+    draw 540 3000; limits=$limits,$drawn
+    draw 1 6; limits=$limits,$drawn
+
+    week "$depots" "$duties" ,,
+    began=$(date +%s%3N)
+    plan $builder
+    time_limit=$((1000 + 4 * ($(date +%s%3N) - began)))ms
+
+    echo "$depots depots of $duties duties, with limits of $limits, in $time_limit $builder"
+    week "$depots" "$duties" "$limits"
+    plan $builder --time-limit "$time_limit"
+  done
+done
