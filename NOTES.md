@@ -13,7 +13,7 @@
 7. Every line of an input file after the header, unless it's blank, is read as one depot or duty, or the run is refused.
 8. A run in which every builder fails never changes the roster.
 9. No link in the roster breaks its depot's limits, even across the wrap, whoever built it.
-10. The built-in builder never fails a depot because its limits are hard to meet.
+10. Hard limits may cost a depot rows, but with the built-in builder they never cost it its link.
 11. No valid link has fewer rows than a floor that the summary gives.
 12. Naming partners changes the loans, and never the roster.
 13. No depot borrows more crews than it lacks, counting both kinds of loan.
@@ -37,8 +37,8 @@
 - Headings are checked for `max` without regard to case or spaces in front, even no-break ones. The duties file has no such rule, and `roster link` skips JSON fields that it doesn't know.
 - A depot's rows always form a single link, even where two separate links would take one row fewer.
 - For a depot without limits, the built-in builder crashes, and so fails its depot, rather than give a link with more rows than it needs.
-- With limits, it gives a valid link, the same each time. That has the fewest rows for up to eight duties, and otherwise comes close to the depot's floor.
-- Its search stops after a fixed amount of work, of up to about half a second for each 1,000 duties and 20 seconds in all. It isn't told `--time-limit`, so a shorter limit than that can still cut it off.
+- With limits, it gives a valid link. That has the fewest rows for up to eight duties, however short the time is. Otherwise, given time, it's the same in each run and comes close to the depot's floor.
+- Its search stops after a fixed amount of work, of up to about half a second for each 1,000 duties and 20 seconds in all. It also stops three quarters of the way through `--time-limit`, counted from when the first builder is started. A limit that's too short for any valid link still fails the depot.
 - The summary lists each depot that has a limit, more than eight duties and more rows than its floor, whoever built its link.
 - Each row of another builder's link takes a crew, padded or not, and so counts toward loans.
 - A depot's spare crews are those beyond the rows of its one link.

@@ -56,11 +56,13 @@ Each of these columns of the depots file is optional, and an empty cell means no
 
 A clear day has no minute of duty from midnight to midnight, so a sign-off after 1440 spoils the next day. Under `max_run`, a link with duties needs a clear day. Any other heading in the depots file that begins with `max` is refused, and so is a duty that's longer than its depot's `max_minutes`.
 
-The built-in builder always gives a valid link, with empty rows if need be, and the same one each time. For up to eight duties it has the fewest rows possible. For more, it aims at the depot's floor, which is the largest of these that apply, with each division rounded up:
+The built-in builder always gives a valid link, with empty rows if need be. For up to eight duties it has the fewest rows possible. For more, it aims at the depot's floor, which is the largest of these that apply, with each division rounded up:
 - the fewest rows with no limits
 - duties / `max_duties`
 - total minutes of duty / `max_minutes`
 - (duties + duties / `max_run`) / 7.
+
+With plenty of time, it gives the same link in every run. But once three quarters of `--time-limit` have gone, it stops searching and gives the best link that it has. That may have more rows, and differ between runs.
 
 The summary lists each depot that has a limit, more than eight duties and more rows than its floor, whoever built its link. A floor can't always be reached, so such a link may still be the best there is.
 
@@ -91,6 +93,8 @@ An ordinary depot of 1,000 duties takes under 0.1 seconds, or about half a secon
     $ echo '{"name":"Rye","crews":1,"min_rest":720,"duties":[{"name":"R1","day":"tue","sign_on":360,"sign_off":840}]}' | out/roster link
     {"rows":[[null,0,null,null,null,null,null]]}
 
+Each builder also gets the variable `ROSTER_SEARCH_UNTIL`, which says when to stop looking for a shorter link, in microseconds of the machine's monotonic clock. `roster link` obeys it, so a script that runs that hurries as the built-in builder does.
+
 ## What's proved, and what's tested
 These are **checked on every run**:
 - No builder is trusted, so its link is checked. That check is proved to accept a link exactly when:
@@ -116,7 +120,8 @@ These are **proved**, from the input files to the output:
 
 These are **only tested**:
 - The built-in builder always finds a link that passes those checks. That's tried on generated depots, including ones of 40 to 200 duties, and on one of 100,000. For up to six duties, its rows are also compared with a search of every order.
-- With limits, it always finds a valid link too, and the same one each time. That's tried on generated depots with tight limits, and on ordinary weeks of up to 100,000 duties, which also show how close it comes to the floor. For up to eight duties, a search of every way to fill one row fewer finds nothing, on depots that are small enough for that search.
+- With limits, it always finds a valid link too, and given time, the same one in each run. That's tried on generated depots with tight limits, and on ordinary weeks of up to 100,000 duties, which also show how close it comes to the floor. For up to eight duties, a search of every way to fill one row fewer finds nothing, on depots that are small enough for that search.
+- Hard limits don't make it run past the time limit. That's tried on up to 200 depots that share one core, and on drawn limits, in a few times what each week takes without them.
 - The roster is the same with partners as without. That's tried on generated depots, and on 200 depots with 200,000 duties.
 - The builders run at once, one that hangs or crashes doesn't hold up the others, and late ones are killed with whatever they started.
 - The exit codes, the messages on standard error, that a repeated option is refused, and that `--out` can't be an input file.

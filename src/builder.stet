@@ -22,7 +22,11 @@ pub spec fn has_fewest_rows(depot: Depot, slots: [Slot]) -> Bool {
   }
 }
 
-pub fn build(depot: Depot) -> List<Slot> {
+// From `search_until` on, a depot with limits may get more rows, so that it gets its link in time.
+pub fn build(
+  depot: Depot,
+  search_until: MonotonicTime = MonotonicTime.distant_future(),
+) -> List<Slot> {
   claim if succeeds and not depot.has_limits() { has_fewest_rows(depot, result) }
 
   for duty in depot.duties { depot.check_length(duty) }
@@ -35,7 +39,9 @@ pub fn build(depot: Depot) -> List<Slot> {
     else single_cycle(with_extra_crew(ready), sign_ons)
     else panic("with an extra crew, someone is always waiting, so every cycle can be joined")
   slots = lay_out(depot, order)
-  if depot.has_limits() { return limited.build(depot, slots.filter_map(slot => slot)) }
+  if depot.has_limits() {
+    return limited.build(depot, slots.filter_map(slot => slot), search_until)
+  }
 
   // One row too many would pass for a valid link, and quietly change the loans.
   if slots.size > fewest.rows(depot) * days_per_week { panic("the link has the fewest rows") }

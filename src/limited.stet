@@ -27,10 +27,11 @@ data Progress {
 
 data Best { order: List<Size>, rows: Int }
 
-// `order` has each duty's position once.
-pub fn build(depot: Depot, order: [Size]) -> List<Slot> {
+// `order` has each duty's position once. Trying every order of a few is quick, so that's never cut
+// short.
+pub fn build(depot: Depot, order: [Size], search_until: MonotonicTime) -> List<Slot> {
   slots = lay_out(depot, order)
-  if order.size > max_exact_duties { return squeeze.toward_floor(depot, slots) }
+  if order.size > max_exact_duties { return squeeze.toward_floor(depot, slots, search_until) }
 
   var best = Best { order, rows: slots.size / days_per_week }
   for first in order {

@@ -59,7 +59,7 @@ test "limits that can't be reached add no rows" (seed: u32) {
 }
 
 // An empty row can be added to any valid link, so it's enough to try one row fewer.
-test "up to eight duties can't be put in fewer rows" (seed: u32) {
+test "up to eight duties can't be put in fewer rows, even with no time to search" (seed: u32) {
   var rng = random.new(seed)
   for duty_count in 1..=8 {
     // The model is too slow for many duties in many rows, so those are drawn again.
@@ -70,5 +70,6 @@ test "up to eight duties can't be put in fewer rows" (seed: u32) {
 
     var slots = List<Slot>.filled((rows_built(small) - 1) * 7, none)
     expect not can_fill(small, edit slots)
+    expect builder.build(small, search_until: MonotonicTime.distant_past()) == builder.build(small)
   }
 }

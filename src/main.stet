@@ -150,11 +150,16 @@ fn refuse_overwriting(source: cli.File, out: cli.File) {
 
 fn link() -> Exit {
   claim if succeeds {
-    any io.read_stdin(_) returned request { io.printed() == protocol.answer(request).bytes + "\n" }
+    any io.read_stdin(_) returned request {
+      any protocol.answer(given, _) returned answer {
+        given == request and io.printed() == answer.bytes + "\n"
+      }
+    }
   }
 
+  search_until = protocol.read_search_until() catch e { fail bad_input("{e}") }
   request = io.read_stdin() catch e { fail bad_input("{e}") }
-  answer = protocol.answer(request) catch e { fail bad_input("{e}") }
+  answer = protocol.answer(request, search_until) catch e { fail bad_input("{e}") }
   print("{answer}\n")
   :done
 }

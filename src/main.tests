@@ -801,6 +801,14 @@ test "link takes a rest of under an hour" with scenarios {
   })
 }
 
+test "link refuses a time to search until that it can't read" with scenarios {
+  request = `{"name":"Rye","crews":1,"min_rest":720}`
+  with_tool(() => {
+    result = run_command("ROSTER_SEARCH_UNTIL=soon link", input: request)
+    expect result.exit_code == 2 and result.stderr.contains("ROSTER_SEARCH_UNTIL")
+  })
+}
+
 test "link refuses a bad limit" with scenarios {
   column: Str = each("max_duties", "max_minutes", "max_run")
   limit: Str = each("0", "10081", "1.5", `"5"`)

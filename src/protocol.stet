@@ -1,6 +1,8 @@
 // What a builder reads and prints. It's given one depot as JSON, and answers with the link's rows.
 // JSON marks its own end, so an answer that was cut short can't pass for a whole one.
+import exec
 import json { Json }
+import settings
 import ./builder
 import ./depots { Depot, Duty, MaxDuties, MaxMinutes, MaxRun, Name, Rest, days_per_week }
 import ./links { Slot }
@@ -49,11 +51,26 @@ pub proof fn partner_is_not_sent(depot: Depot, partner: Size?) {
   claim encode_request(Depot { ..depot, partner }) == encode_request(depot)
 }
 
-// The whole of the built-in builder's work.
-pub fn answer(request: [u8]) -> Text {
-  claim if succeeds { is_answer(result, builder.build(decode_request(request))) }
+// Tells a builder how much longer it may search. A variable also reaches a `roster link` that a
+// script runs, and a reading of the machine's clock stays true however late that gets to start.
+pub fn search_time_variable(time: Duration) -> exec.EnvVar {
+  exec.any_env("ROSTER_SEARCH_UNTIL", "{Clock.monotonic_micros() + time.micros()}")
+}
 
-  slots = builder.build(decode_request(request))
+pub fn read_search_until() -> MonotonicTime {
+  micros = settings.int("ROSTER_SEARCH_UNTIL", min: 0) else return MonotonicTime.distant_future()
+  Clock.monotonic() + (micros - Clock.monotonic_micros()) * 1us
+}
+
+// The whole of the built-in builder's work.
+pub fn answer(request: [u8], search_until: MonotonicTime) -> Text {
+  claim if succeeds {
+    any builder.build(depot, until) returned slots {
+      depot == decode_request(request) and until == search_until and is_answer(result, slots)
+    }
+  }
+
+  slots = builder.build(decode_request(request), search_until)
   rows = slots.chunks(days_per_week).map(row => Row(copy row))
   prove rows.size * 7 == slots.size
   proof rows_join_up(rows, slots)

@@ -57,6 +57,9 @@ fn start_all(all_depots: [Depot], builder: Command, time_limit: Duration) -> Chi
     output: :pipe,
     error: :inherit,
     group: :tree(0s),  // A builder may be a script, and whatever it starts has to end with it.
+    // The last quarter is for all the builders to hand in their links, on a machine that they
+    // share.
+    settings: [protocol.search_time_variable(time_limit * 3 / 4)],
     input_permit: exec.any_input(),
   }
 

@@ -5,15 +5,15 @@
 // anything. A swap that costs a little more is sometimes kept, so that the search doesn't get
 // stuck.
 //
-// The seed is fixed, and effort is counted rather than timed, so a depot always gets the same link.
+// The seed is fixed and effort is counted, so a depot always gets the same link, unless the time
+// runs out first.
 import random
 import ./depots { Depot, SignOff, SignOn, days_per_week, minutes_per_day }
 import ./fewest
 import ./links { Slot }
 
-// A unit of effort is about one look at one day. A floor may be out of reach, and all the builders
-// share the machine, so this is kept small enough for them to end well inside the default time
-// limit.
+// A unit of effort is about one look at one day. A floor may be out of reach, so the search has to
+// give up somewhere.
 const effort_per_duty = 100_000
 const max_effort = 2_000_000_000
 
@@ -37,13 +37,19 @@ type Search {
   effort: Int = 0,
 }
 
-// `effort` is how much to spend for each duty.
-pub fn toward_floor(depot: Depot, slots: [Slot], effort: Size = effort_per_duty) -> List<Slot> {
+// Returns the best link so far if the search is still going at `until`. `effort` is how much to
+// spend for each duty.
+pub fn toward_floor(
+  depot: Depot,
+  slots: [Slot],
+  until: MonotonicTime,
+  effort: Size = effort_per_duty,
+) -> List<Slot> {
   require depot.duties.size > days_per_week  // So there are always two rows to swap between.
 
   var best = copy slots, fewest_to_try = fewest.floor(depot)
   var effort_left = min(depot.duties.size * effort, max_effort)
-  while fewest_to_try < best.size / days_per_week {
+  while fewest_to_try < best.size / days_per_week and Clock.monotonic() < until {
     rows = best.size / days_per_week
     target = (fewest_to_try + rows) / 2
 
@@ -51,7 +57,7 @@ pub fn toward_floor(depot: Depot, slots: [Slot], effort: Size = effort_per_duty)
     allowance = if target == rows - 1 { effort_left } else { effort_left / 4 }
     var search = Search.new(depot, best)
     search.drop_rows(rows - target)
-    if search.repair(allowance) {
+    if search.repair(allowance, until) {
       best = search.cells.map(cell => cell.slot)
     } else {
       fewest_to_try = target + 1
@@ -96,8 +102,8 @@ fn Search.drop_rows(edit self, count: Size) {
   }
 }
 
-// Returns whether the link was made valid with about this much effort or less.
-fn Search.repair(edit self, allowance: Int) -> Bool {
+// Returns whether the link was made valid in time, with about this much effort or less.
+fn Search.repair(edit self, allowance: Int, until: MonotonicTime) -> Bool {
   loop {
     var broken = List<Int>()
     for row in 0..@row_count() {
@@ -106,7 +112,7 @@ fn Search.repair(edit self, allowance: Int) -> Bool {
 
     if broken.is_empty() { return true }
     for row in broken {
-      if @effort > allowance { return false }
+      if @effort > allowance or Clock.monotonic() >= until { return false }
       for _ in 0..swaps_per_broken_row { @try_swap(row) }
     }
 

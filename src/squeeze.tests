@@ -1,7 +1,10 @@
+import clock { FakeClock }
 import ./builder
 import ./depots { Day }
 import ./links { Link }
 import ./samples { awkward_depot, broken_limits, depot, duty }
+
+const no_hurry = MonotonicTime.distant_future()
 
 // A valid link for any limits: each duty has a row of its own, and two empty ones after it.
 fn spread_out(for_depot: Depot) -> List<Slot> {
@@ -15,11 +18,24 @@ test "a link stays valid however soon the effort runs out" (seed: u32) {
   for effort in [0, 500, 5000] {
     duty_count = 9 + rng.below(24)
     awkward = awkward_depot(edit rng, duty_count)
-    slots = toward_floor(awkward, spread_out(awkward), effort)
+    slots = toward_floor(awkward, spread_out(awkward), no_hurry, effort)
     expect broken_limits(awkward, slots) == []
     expect Link.checked(awkward, slots).row_count() >= fewest.floor(awkward)
-    expect toward_floor(awkward, spread_out(awkward), effort) == slots
+    expect toward_floor(awkward, spread_out(awkward), no_hurry, effort) == slots
   }
+}
+
+// Each look at this clock takes a millisecond.
+test "a link stays valid however soon the time runs out, and the search stops then" (seed: u32)
+    with Clock = FakeClock { step: 1 } {
+  var rng = random.new(seed)
+  duty_count = 9 + rng.below(60)
+  awkward = awkward_depot(edit rng, duty_count)
+  until = Clock.monotonic() + rng.below(200) * 1ms
+  slots = toward_floor(awkward, spread_out(awkward), until)
+  expect Clock.monotonic() <= until + 5ms
+  expect broken_limits(awkward, slots) == []
+  expect Link.checked(awkward, slots) succeeds
 }
 
 test "rows aren't dropped if that would leave no clear day" {
