@@ -1,0 +1,35 @@
+#!/bin/sh
+# The time limit holds when hundreds of builders keep the processor busy.
+set -eu
+
+echo duty,depot,day,sign_on,sign_off > duties.csv
+
+# plan: gives ./builder five seconds, which isn't enough for some depots.
+plan() {
+  began=$(date +%s)
+  code=0
+  "$PROGRAM" plan --depots depots.csv --duties duties.csv --out roster.csv \
+    --builder ./builder --time-limit 5s > summary 2> err || code=$?
+  took=$(($(date +%s) - began))
+  late=$(grep -c 'Busy.*: its builder ran past the time limit' summary || true)
+  echo "exit code $code after $took seconds, with $late builders past the limit"
+
+  # This leaves room for the other scripts, which share the machine.
+  test "$code" = 1 -a "$took" -le 20 -a "$late" = "$(grep -c Busy depots.csv)"
+}
+
+cat > builder <<'EOF'
+#!/bin/bash
+read -r request
+if [[ $request == *Busy* ]]; then while ((SECONDS < 30)); do :; done; fi
+echo '{"rows":[]}'
+EOF
+chmod +x builder
+
+(echo depot,crews,min_rest; seq -f 'Busy%g,1,720' 500) > depots.csv
+plan
+test ! -e roster.csv
+
+(echo depot,crews,min_rest; echo First,1,720; seq -f 'Busy%g,1,720' 498; echo Last,1,720) > depots.csv
+plan
+test "$(grep -c '1 spare$' summary)" = 2
