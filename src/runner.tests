@@ -1,4 +1,6 @@
 import exec { FakeExec, FakeStreams, Script, ScriptStep, Scripts }
+import random
+import sim
 import ./samples { depot, duty }
 
 with Exec, Scripts = FakeExec.new(), Net = FakeStreams.new()
@@ -70,6 +72,16 @@ test "a builder that hangs or crashes fails only its own depot" {
   expect verdicts([hangs, crashes, playing([:sleep(59s), :stdout(answer)]), never_reads])
     == ["ran past the time limit", "exited with code 101", "built", "ran past the time limit"]
   expect Clock.monotonic() - started < 61s
+}
+
+// On a busy machine, each of the planner's waits may last much longer than it asked for.
+test "no late answer is taken, however long the planner is held up" (seed: u32) {
+  var rng = random.new(seed)
+  sim.set_max_delay(each(1ms, 1s, 20s))
+  latest_ms = each(10, 30_000)
+  lateness = List.filled_by(1 + rng.below(8), _ => (1 + rng.below(latest_ms)) * 1ms)
+  scripts = lateness.map(late => playing([:sleep(1m + late), :stdout(answer)]))
+  for verdict in verdicts(scripts) { expect verdict == "ran past the time limit" }
 }
 
 test "a builder that can't be started fails only its own depot" {
