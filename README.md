@@ -16,7 +16,7 @@ That writes the roster and prints a summary. A depot needs one crew for each row
     Proposed loans:
       Ashford lends 1 crew to Dover
 
-`--time-limit 30s` sets how long each builder may take, which is 60s by default. A depot whose builder fails is named with the reason, and is left out of the roster and the loans. An option that's given twice is refused, even with the same value.
+`--time-limit 30s` sets how long each builder may take from its start, which is 60s by default. With ten depots or more, builders run at a lower priority, so that the limit holds however busy they are. A depot whose builder fails is named with the reason, and is left out of the roster and the loans. An option that's given twice is refused, even with the same value.
 
 | Exit code | Meaning |
 |-|-|
@@ -102,7 +102,6 @@ These are **checked on every run**:
   - each of the depot's duties is in it once, on its own day, and it has nothing else but rest days, in whole rows
   - no row has more duties or minutes than the depot allows, and under `max_run`, there's a clear day if there are duties, and no run is too long, including across the wrap.
 - For a depot without limits, the built-in builder's link has the fewest rows. It's compared with a bound, and no valid link has fewer rows than that, which is proved for depots of any size. A link from `--builder` isn't compared with it.
-- Every builder has been reported as ended before the roster is saved.
 
 These are **proved**, from the input files to the output:
 
@@ -110,7 +109,7 @@ These are **proved**, from the input files to the output:
 |-|-|
 | Each line of an input file after the header, unless it's blank, is read as exactly one row, in order, or the file is refused. That's about the file as it was given. | Which files can be read is only tested, as is all that happens within a line: splitting it into cells, finding columns by their headings, ignoring spaces and other columns, turning cells into names and numbers, and refusing line breaks, clock times, bad limits, misspelled ones and repeated columns. |
 | The builders are run for the depots file's depots, with their crews, minimum rest and limits, and never with a rest of 1 to 59 minutes. Each depot's partner is the other depot that its row names, if any. Each row of the duties file reaches the depot that it names, once, with its name, day and times unchanged, and no two depots share a duty. A row that can be read is refused only for a repeated name, an unknown depot or partner, a depot that's its own partner, a sign-off that isn't after its sign-on or a duty that's longer than `max_minutes`. | It starts from those rows. Which names count as the same is only tested. |
-| A builder is sent only its own depot, and naming a partner doesn't change what it's sent. The depot gets a link exactly when that builder ended by itself with exit code 0, left nothing running, and printed a valid link within the size limit. It's the link that was printed. So nothing from a builder that crashed or timed out is merged. | It starts from what the `children` library reports of each builder's output and ending. These are only tested: that `--builder` and `--time-limit` are obeyed, that the size limit is 1 MiB plus 1 KiB for each duty, and the reason that's given for a failure. |
+| A builder is sent only its own depot, and naming a partner doesn't change what it's sent. The depot gets a link only if that builder was seen to end before its time ran out, by itself, with exit code 0 and nothing left running, and printed a valid link within the size limit. It's the link that was printed. So nothing from a builder that crashed or timed out is merged. A builder that did all that is refused only if the clock had reached its limit. | It starts from the clock, and from what the `children` library reports of each builder's output and ending. These are only tested: that `--builder` is obeyed, that a builder's time counts from its start, that one that ends in time is seen to, that the size limit is 1 MiB plus 1 KiB for each duty, and the reason that's given for a failure. |
 | A failed depot neither lends nor borrows. Among the others, a lender keeps a crew for every row of its own link, no depot borrows more than it lacks, and none is left short while another has a crew to spare. That counts partners' loans and the rest together. A loan that's marked as a partner's is from its borrower's partner. | It starts from the depots and their links. |
 | A short depot first borrows what it lacks from its partner, as far as the partner can still spare it. Loans are made in the order that's given under Partners. | It starts from a list of each depot's partner and spare crews. That a run makes that list correctly, and keeps the loans' order and marks, is only tested. |
 | The text that's saved to `--out` reads back as a header and the rows of those links, in order, with nothing else. No cell of it would run as a formula, since a `'` is added to any name that would. | It ends where that text is handed to `io.save`. A name that looks like a number or a phone number, such as `-5`, doesn't count as a formula. |
@@ -123,7 +122,8 @@ These are **only tested**:
 - With limits, it always finds a valid link too, and given time, the same one in each run. That's tried on generated depots with tight limits, and on ordinary weeks of up to 100,000 duties, which also show how close it comes to the floor. For up to eight duties, a search of every way to fill one row fewer finds nothing, on depots that are small enough for that search.
 - Hard limits don't make it run past the time limit. That's tried on up to 200 depots that share one core, and on drawn limits, in a few times what each week takes without them.
 - The roster is the same with partners as without. That's tried on generated depots, and on 200 depots with 200,000 duties.
-- The builders run at once, one that hangs or crashes doesn't hold up the others, and late ones are killed with whatever they started.
+- The builders run at once, one that hangs or crashes doesn't hold up the others, and late ones are killed with whatever they started. That's tried with 500 that keep the processor busy.
+- Every builder has ended before the roster is saved.
 - The exit codes, the messages on standard error, that a repeated option is refused, and that `--out` can't be an input file.
 - A kill, a power cut or a failing disk leaves the old roster or the new one.
 

@@ -1,37 +1,58 @@
 // Runs one builder for each depot, all at once.
+//
+// Nothing says when a builder ended, so it's only on time if it's seen to end in time. That makes
+// it matter that this program is never held up for long, however many builders are busy.
 import children { Children }
 import exec
+import semaphore { Semaphore, with_permit }
 import system
 import tasks
+import unix { Process }
 import ./depots { Depot }
 import ./outcomes { Outcome }
 import ./protocol
 
-// `ending` is none until the builder has exited.
-data Run { output: List<u8> = [], is_too_long: Bool = false, ending: exec.RunResult? = none }
+// Starting or killing a builder holds up every task for a moment, so those take turns, and the
+// other builders are attended to in between.
+shared port Starts = Semaphore
+shared port Kills = Semaphore
 
-// All that the builder at this position has printed so far, in order.
-spec fn printed_by(position: Int) -> [u8] {
-  Children<Size>.next.calls.flat_map(call => {
-    if call.result is some(some(:output(key, bytes))) and key == position { bytes } else { [] }
+const starts_at_once = 100
+const all_started = tasks.Notify.new()
+const builders_per_priority_step = 10
+const lowest_priority = 19
+
+// Each builder has a task and a Children of its own, so one key does for all.
+const key = 0
+
+type Run = ended(exec.RunResult, output: List<u8>) | late | too_long
+
+// All that the builder has printed so far, in order.
+spec fn printed() -> [u8] {
+  Children<Int>.next.calls.flat_map(call => {
+    if call.result is some(some(:output(_, bytes))) { bytes } else { [] }
   })
 }
 
-spec fn has_ended(position: Int, ending: exec.RunResult) -> Bool {
-  any Children<Size>.next(_) returned event { event == :exited(position, ending) }
+// Whether a run that ended has its builder's own ending and all of its output, and one that didn't
+// was cut short for a reason.
+spec fn is_record_of(run: Run, depot: Depot, deadline: MonotonicTime) -> Bool {
+  match run {
+    :ended(ending, output) => output == printed()
+      and output.size <= protocol.max_answer_bytes(depot)
+      and any Children<Int>.next(_) returned event {
+        event is some(:exited(_, reported)) and reported == ending
+      }
+    :late => any Clock.monotonic() returned now { now >= deadline }
+    :too_long => printed().size > protocol.max_answer_bytes(depot)
+  }
 }
 
-// Whether the builder at this position has ended, and the outcome follows from how it did and from
-// what it printed.
-spec fn is_own_builders(outcome: Outcome, position: Int) -> Bool {
-  output = printed_by(position)
-  any ending: exec.RunResult {
-    has_ended(position, ending)
-      and if output.size > protocol.max_answer_bytes(outcome.depot()) {
-        outcome is :failed(_, :too_much_output)
-      } else {
-        outcomes.is_fair(outcome, ending, output)
-      }
+spec fn follows_from(outcome: Outcome, run: Run) -> Bool {
+  match run {
+    :ended(ending, output) => outcomes.is_fair(outcome, ending, output)
+    :late => outcome is :failed(_, :timed_out)
+    :too_long => outcome is :failed(_, :too_much_output)
   }
 }
 
@@ -39,91 +60,118 @@ spec fn is_own_builders(outcome: Outcome, position: Int) -> Bool {
 pub fn build_links(all_depots: [Depot], builder: Command, time_limit: Duration) -> List<Outcome> {
   claim result.size == all_depots.size
   claim every position, depot in all_depots { result[position].depot() == depot }
-  claim every position, outcome in result { is_own_builders(outcome, position) }
-  claim before Children<Size>.send(_, position, request) {
-    position < all_depots.size and request == protocol.encode_request(all_depots[position]).bytes
+  claim before run_builder(_, _, _, limit) { limit == time_limit }
+  claim every position, outcome in result {
+    any run_builder(depot, _, _, _) returned run {
+      depot == all_depots[position] and follows_from(outcome, run)
+    }
   }
 
-  var builders = start_all(all_depots, builder, time_limit)
-  runs = gather(edit builders, all_depots)
-
-  // Time limits aren't enforced while this task is busy, so the answers are checked last.
-  List.filled_by(all_depots.size, position => judge(all_depots[position], runs[position]))
-}
-
-fn start_all(all_depots: [Depot], builder: Command, time_limit: Duration) -> Children<Size> {
   options = exec.Start {
     input: :pipe,
     output: :pipe,
     error: :inherit,
     group: :tree(0s),  // A builder may be a script, and whatever it starts has to end with it.
+    priority: priority_for(all_depots.size),
     // The last quarter is for all the builders to hand in their links, on a machine that they
     // share.
     settings: [protocol.search_time_variable(time_limit * 3 / 4)],
     input_permit: exec.any_input(),
   }
 
-  starts = tasks.map(all_depots, _ => exec.start(builder, options))
-  var builders = Children<Size>.new(max_queued_bytes: system.no_limit)
-  for position, started in take starts {
-    if not builders.add(position, started, time_limit) { panic("each depot has its own position") }
+  with Starts = Semaphore.new(starts_at_once), Kills = Semaphore.new(1) {
+    runs = tasks.map(all_depots, depot => run_builder(depot, builder, options, time_limit))
+    prove every position, run in runs {
+      any run_builder(depot, _, _, _) returned own {
+        depot == all_depots[position] and identical(own, run)
+      }
+    }
 
-    // This is refused only if the builder didn't start, which its `exited` event reports.
-    _ = builders.send(position, protocol.encode_request(all_depots[position]))
-    builders.close(position)
+    // No other task runs while an answer is checked, so that's left until last.
+    List.filled_by(all_depots.size, position => judge(all_depots[position], runs[position]))
+  }
+}
+
+// Hundreds of busy builders would leave this program almost no share of the processor. A few keep
+// its own priority, so that other programs don't crowd them out.
+fn priority_for(builder_count: Size) -> i8? {
+  :ok(own) = Process.priority() else return none
+  i8(min(own + builder_count / builders_per_priority_step, lowest_priority))
+}
+
+fn run_builder(depot: Depot, builder: Command, options: exec.Start, time_limit: Duration) -> Run {
+  claim before Children<Int>.send(_, _, request) { request == protocol.encode_request(depot).bytes }
+  claim before gather(_, _, due) {
+    any Clock.monotonic() returned began { due == began + time_limit }
   }
 
-  builders
+  claim any gather(_, given, _) returned run { given == depot and run == result }
+
+  started = with_permit(Starts, () => exec.start(builder, options)) catch _ {
+    panic("nothing cancels a run")
+  }
+
+  deadline = Clock.monotonic() + time_limit
+  var child = Children<Int>.new(max_queued_bytes: system.no_limit)
+  if not child.add(key, started) { panic("there's no other child") }
+
+  // Builders that are at work make the rest very slow to start. So each waits for its request until
+  // they've all started, unless that would take much of its time.
+  if Starts.is_idle() { all_started.wake_all() } else { _ = all_started.wait(time_limit / 4) }
+
+  // This is refused only if the builder didn't start, which its `exited` event reports.
+  _ = child.send(key, protocol.encode_request(depot))
+  child.close(key)
+
+  run = gather(edit child, depot, deadline)
+  if run is not :ended(_, _) { kill(edit child) }
+  run
 }
 
-// Whether the run holds all of that builder's output and nobody else's, and only its own ending.
-spec fn is_record_of(run: Run, position: Int, depot: Depot) -> Bool {
-  run.is_too_long == (printed_by(position).size > protocol.max_answer_bytes(depot))
-    and (run.is_too_long or run.output == printed_by(position))
-    and if run.ending is some(ending) { has_ended(position, ending) }
-}
+fn gather(edit child: Children<Int>, depot: Depot, deadline: MonotonicTime) -> Run {
+  claim is_record_of(result, depot, deadline)
+  claim before Children<Int>.next(_) { last Clock.monotonic returned now and now < deadline }
 
-fn gather(edit builders: Children<Size>, all_depots: [Depot]) -> List<Run> {
-  claim result.size == all_depots.size
-  claim every position, run in result { is_record_of(run, position, all_depots[position]) }
+  var output = List<u8>()
+  loop {
+    invariant output == printed() and output.size <= protocol.max_answer_bytes(depot)
 
-  var runs = List.filled(all_depots.size, Run {})
-  while not builders.is_empty() {
-    invariant every position, run in runs { is_record_of(run, position, all_depots[position]) }
+    tasks.limit_waits(deadline - Clock.monotonic(), () => child.wait())
+    if Clock.monotonic() >= deadline { return :late }
 
-    builders.wait()
-    while builders.next() is some(event) {
-      invariant every position, run in runs { is_record_of(run, position, all_depots[position]) }
+    while child.next() is some(event) {
+      invariant output == printed() and output.size <= protocol.max_answer_bytes(depot)
 
       match take event {
-        :output(position, bytes) => {
-          edit run = runs[position]
-          if run.output.size + bytes.size <= protocol.max_answer_bytes(all_depots[position]) {
-            run.output.append(bytes)
-          } else {
-            run.is_too_long = true
-            builders.stop(position)
-          }
+        :output(_, bytes) => {
+          if output.size + bytes.size > protocol.max_answer_bytes(depot) { return :too_long }
+          output.append(bytes)
         }
-        :exited(position, ending) => runs[position].ending = ending
+        :exited(_, ending) => return :ended(ending, output)
         :error(_, _) | :writable(_) => {}
       }
     }
   }
+}
 
-  runs
+// Returns once the builder is gone, with whatever it started.
+fn kill(edit child: Children<Int>) {
+  with_permit(Kills, () => {
+    child.stop(key)
+    _ = tasks.sleep(0s)
+  }) catch _ {
+    panic("nothing cancels a run")
+  }
+
+  child.stop_all()
 }
 
 fn judge(depot: Depot, run: Run) -> Outcome {
-  claim result.depot() == depot
-  claim run.ending is some(ending)
-    and if run.is_too_long {
-      result is :failed(_, :too_much_output)
-    } else {
-      outcomes.is_fair(result, ending, run.output)
-    }
+  claim result.depot() == depot and follows_from(result, run)
 
-  ending = run.ending else panic("every builder has exited")
-  if run.is_too_long { return :failed(depot, :too_much_output) }
-  outcomes.judge(depot, ending, run.output)
+  match run {
+    :ended(ending, output) => outcomes.judge(depot, ending, output)
+    :late => :failed(depot, :timed_out)
+    :too_long => :failed(depot, :too_much_output)
+  }
 }

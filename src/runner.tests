@@ -1,9 +1,10 @@
 import exec { FakeExec, FakeStreams, Script, ScriptStep, Scripts }
 import random
 import sim
+import unix { FakeProcess }
 import ./samples { depot, duty }
 
-with Exec, Scripts = FakeExec.new(), Net = FakeStreams.new()
+with Exec, Scripts = FakeExec.new(), Net = FakeStreams.new(), Process = FakeProcess.new()
 
 const answer = `{"rows":[[0,null,null,null,null,null,null]]}`
 
@@ -92,6 +93,30 @@ test "a builder that can't be started fails only its own depot" {
 test "a builder that prints too much fails, even if its answer came first" {
   flood = playing([:stdout(answer), :stdout(" ".repeat(2 << 20))])
   expect verdicts([flood, playing([:stdout(answer)])]) == ["printed far more than a link", "built"]
+}
+
+test "among hundreds that hang, a builder that ends just in time keeps its link" {
+  sim.set_max_delay(0ms)
+  in_time = playing([:sleep(59.9s), :stdout(answer)])
+  scripts = List.filled_by(250, position => if position % 83 == 0 {
+    in_time
+  } else {
+    playing([:sleep(24h)])
+  })
+
+  started = Clock.monotonic()
+  for position, verdict in verdicts(scripts) {
+    expect verdict == if position % 83 == 0 { "built" } else { "ran past the time limit" }
+  }
+
+  expect Clock.monotonic() - started < 61s
+}
+
+// Asking for a higher one would keep every builder from starting.
+test "many builders get a lower priority than the planner, and none gets a higher one" {
+  (own, count, expected) = each((0, 9, 0), (0, 50, 5), (0, 500, 19), (-5, 3, -5), (15, 100, 19))
+  Process.niceness = own
+  expect priority_for(count) == i8(expected)
 }
 
 test "no depots, no builders" { expect verdicts([]) == [] and Exec.calls == [] }
