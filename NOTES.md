@@ -51,12 +51,13 @@
 - Partners' loans come first, in the order of the depots file, and are marked in the summary. Each depot that's short borrows what it lacks from its partner, up to what the partner still has to spare. A partner that failed, or has nothing to spare, lends nothing, and borrowed crews are never lent on.
 - The other loans are made from what's left. The depot that's then shortest borrows first, from the one with most to spare, and a tie goes to the one that's listed first. A loan may cover only part of a shortage.
 - Loans are only proposed. They're in the summary, and don't change the roster.
-- A builder also fails if it can't be started, gives an unreadable or invalid link, leaves a process running, or prints more than 1 MiB plus 1 KiB for each duty. What it writes to standard error is passed on.
+- A builder also fails if it can't be started, gives an unreadable or invalid link, leaves a process running for too long, or prints more than 1 MiB plus 1 KiB for each duty. What it writes to standard error is passed on.
 - All the builders start at once, and each takes about five open files. Past the system's hard limit on those, the depots that can't start fail, which begins at about 200 depots for a limit of 1,024.
 - A builder's time counts from its own start. It's sent its depot once all the builders have started, or after a quarter of its time if that's sooner. Starting them takes about a millisecond each.
 - A builder is on time only if it's seen to end before its limit. So if the planner is suspended past that, the depots that were still waiting fail, whenever their builders ended.
 - A builder that runs past the time limit is killed with whatever it started. They're killed one at a time, which takes a few seconds for hundreds of busy ones.
 - Builders run at a lower priority than the planner, by one step of niceness for every ten depots, up to 19.
+- What a helper prints after its builder has exited is part of the answer. If the time limit comes before the helper ends, the reason that's given is the time limit.
 - Failed depots are also named on standard error, before the roster is saved.
 - The roster is replaced if any builder succeeds, even for a depot with no duties, or if there are no depots. It may then have only its header.
 - The roster and the summary list depots in the order of the depots file.

@@ -93,6 +93,8 @@ An ordinary depot of 1,000 duties takes under 0.1 seconds, or about half a secon
     $ echo '{"name":"Rye","crews":1,"min_rest":720,"duties":[{"name":"R1","day":"tue","sign_on":360,"sign_off":840}]}' | out/roster link
     {"rows":[[null,0,null,null,null,null,null]]}
 
+Whatever a builder started has one second after it exits to end by itself, within the time limit. Anything that's still running then is killed, and the depot fails. A builder that leaves nothing running costs no wait.
+
 Each builder also gets the variable `ROSTER_SEARCH_UNTIL`, which says when to stop looking for a shorter link, in microseconds of the machine's monotonic clock. `roster link` obeys it, so a script that runs that hurries as the built-in builder does.
 
 ## What's proved, and what's tested
@@ -123,6 +125,7 @@ These are **only tested**:
 - Hard limits don't make it run past the time limit. That's tried on up to 200 depots that share one core, and on drawn limits, in a few times what each week takes without them.
 - The roster is the same with partners as without. That's tried on generated depots, and on 200 depots with 200,000 duties.
 - The builders run at once, one that hangs or crashes doesn't hold up the others, and late ones are killed with whatever they started. That's tried with 500 that keep the processor busy.
+- A builder's helpers get their second, and are killed after it.
 - Every builder has ended before the roster is saved.
 - The exit codes, the messages on standard error, that a repeated option is refused, and that `--out` can't be an input file.
 - A kill, a power cut or a failing disk leaves the old roster or the new one.

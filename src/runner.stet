@@ -71,7 +71,9 @@ pub fn build_links(all_depots: [Depot], builder: Command, time_limit: Duration) 
     input: :pipe,
     output: :pipe,
     error: :inherit,
-    group: :tree(0s),  // A builder may be a script, and whatever it starts has to end with it.
+    // A builder may be a script. Whatever it starts gets a moment to end after it, as a log's `tee`
+    // does, and is then killed.
+    group: :tree(1s),
     priority: priority_for(all_depots.size),
     // The last quarter is for all the builders to hand in their links, on a machine that they
     // share.
