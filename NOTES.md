@@ -1,8 +1,5 @@
 # Notes
 
-## Open questions about the spec
-- **What if a partner can't spare all that a depot lacks?** The ticket on partners has the depot borrow "all that it lacks" from its partner, but SPEC.md says that a loan never leaves the lender short (rule 3). Rule 3 is kept: the partner lends what it can spare, and the rest is borrowed like any other shortage. So if Dover lacks 3 and its partner Ashford can spare 1, Ashford lends 1, and Dover looks to the other depots for 2.
-
 ## Rules that must always hold
 1. A driver always gets the depot's minimum rest between signing off and next signing on, even from the last row back to the first.
 2. Every duty of a depot whose builder succeeded is in exactly one link, once, on its own day.

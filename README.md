@@ -83,7 +83,11 @@ An ordinary depot of 1,000 duties takes under 0.1 seconds, or about half a secon
 
 ## Known limits
 - `1000,1800` can't be told from minutes, so it's read as 16:40 to 06:00. The same goes for any clock time with no 0 in front, such as `800` or `8.00`.
-- A file that was cut off inside its last number can't be detected.
+- A misspelled heading, or one with an invisible character, may be ignored, and its limit or partner with it.
+- A file that's cut off between lines is taken as whole. Nor can a cut inside its last number be detected.
+- Names that only look alike count as two.
+- Above eight duties, easing a limit can add a row.
+- Builders stall if nobody reads standard error.
 - Clock changes aren't allowed for. On the night that the clocks go forward, a rest can be an hour below the minimum.
 - A spreadsheet that opens the roster may alter a name such as `007`, `1E05` or `1-2`.
 

@@ -657,6 +657,27 @@ test "a partner isn't left short, and its borrower looks elsewhere for the rest"
   )
 }
 
+test "a partner lends its one spare crew first, though another could cover the whole shortage"
+    with scenarios {
+  duties = mondays("Ashford", "A1") + mondays("Brighton", "B1") + mondays("Dover", "D1 D2 D3 D4")
+  summary = """
+    Depot     Duties  Crews  Rows  Lends  Borrows  Result
+    Ashford        1      2     1      1        0  covered
+    Brighton       1      6     1      2        0  3 spare
+    Dover          4      1     4      0        3  covered
+
+    Proposed loans:
+      Ashford lends 1 crew to Dover (partner)
+      Brighton lends 2 crews to Dover
+
+    """
+  expect_summary(
+    "{partners_header}Ashford,2,720,\nBrighton,6,720,\nDover,1,720,Ashford\n",
+    duties,
+    summary,
+  )
+}
+
 test "a failed depot neither lends to the depot that names it, nor borrows from its own partner"
     with scenarios {
   summary = """
