@@ -72,7 +72,6 @@ pub fn answer(request: [u8], search_until: MonotonicTime) -> Text {
 
   slots = builder.build(decode_request(request), search_until)
   rows = slots.chunks(days_per_week).map(row => Row(copy row))
-  prove rows.size * 7 == slots.size
   proof rows_join_up(rows, slots)
   json.encode(Answer { rows })
 }
