@@ -81,7 +81,12 @@ test "no late answer is taken, however long the planner is held up" (seed: u32) 
   sim.set_max_delay(each(1ms, 1s, 20s))
   latest_ms = each(10, 30_000)
   lateness = List.filled_by(1 + rng.below(8), _ => (1 + rng.below(latest_ms)) * 1ms)
-  scripts = lateness.map(late => playing([:sleep(1m + late), :stdout(answer)]))
+  waits_for_request = each(true, false)
+  scripts = lateness.map(late => {
+    steps: List<ScriptStep> = [:sleep(1m + late), :stdout(answer)]
+    if waits_for_request { playing(steps) } else { Script { steps } }
+  })
+
   for verdict in verdicts(scripts) { expect verdict == "ran past the time limit" }
 }
 

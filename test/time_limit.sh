@@ -33,3 +33,14 @@ test ! -e roster.csv
 (echo depot,crews,min_rest; echo First,1,720; seq -f 'Busy%g,1,720' 498; echo Last,1,720) > depots.csv
 plan
 test "$(grep -c '1 spare$' summary)" = 2
+
+# These are busy from their first moment, which makes starting them slow, and only a little late.
+cat > builder <<'EOF'
+#!/bin/bash
+due=$((${EPOCHREALTIME//[!0-9]/} + 5100000))
+while ((${EPOCHREALTIME//[!0-9]/} < due)); do :; done
+echo '{"rows":[]}'
+EOF
+
+(echo depot,crews,min_rest; seq -f 'Busy%g,1,720' 500) > depots.csv
+plan
