@@ -50,7 +50,7 @@
 - Loans are only proposed. They're in the summary, and don't change the roster.
 - A builder also fails if it can't be started, gives an unreadable or invalid link, leaves a process running for too long, or prints more than 1 MiB plus 1 KiB for each duty. What it writes to standard error is passed on.
 - All the builders start at once, and each takes about five open files. Past the system's hard limit on those, the depots that can't start fail, which begins at about 200 depots for a limit of 1,024.
-- A builder's time counts from its own start. It's sent its depot once all the builders have started, or after a quarter of its time if that's sooner. Starting them takes about a millisecond each.
+- A builder's time counts from when the planner sets about starting it. It's sent its depot once all the builders have started, or after a quarter of its time if that's sooner. Starting them takes about a millisecond each.
 - A builder is on time only if it's seen to end before its limit. So if the planner is suspended past that, the depots that were still waiting fail, whenever their builders ended.
 - A builder that runs past the time limit is killed with whatever it started. They're killed one at a time, which takes a few seconds for hundreds of busy ones.
 - Builders run at a lower priority than the planner, by one step of niceness for every ten depots, up to 19.

@@ -103,29 +103,36 @@ fn priority_for(builder_count: Size) -> i8? {
 
 fn run_builder(depot: Depot, builder: Command, options: exec.Start, time_limit: Duration) -> Run {
   claim before Children<Int>.send(_, _, request) { request == protocol.encode_request(depot).bytes }
-  claim before gather(_, _, due) {
-    any Clock.monotonic() returned began { due == began + time_limit }
+  claim before gather(_, _, deadline) {
+    any Clock.monotonic() returned now { deadline == now + time_limit }
   }
 
   claim any gather(_, given, _) returned run { given == depot and run == result }
 
-  started = with_permit(Starts, () => exec.start(builder, options)) catch _ {
+  // The clock is read first, since a builder may have run for a while by the time `start` returns.
+  (began, started) = with_permit(
+    Starts,
+    () => (Clock.monotonic(), exec.start(builder, options)),
+  ) catch _ {
     panic("nothing cancels a run")
   }
 
-  deadline = Clock.monotonic() + time_limit
   var child = Children<Int>.new(max_queued_bytes: system.no_limit)
   if not child.add(key, started) { panic("there's no other child") }
 
   // Builders that are at work make the rest very slow to start. So each waits for its request until
   // they've all started, unless that would take much of its time.
-  if Starts.is_idle() { all_started.wake_all() } else { _ = all_started.wait(time_limit / 4) }
+  if Starts.is_idle() {
+    all_started.wake_all()
+  } else {
+    _ = all_started.wait(began + time_limit / 4 - Clock.monotonic())
+  }
 
   // This is refused only if the builder didn't start, which its `exited` event reports.
   _ = child.send(key, protocol.encode_request(depot))
   child.close(key)
 
-  run = gather(edit child, depot, deadline)
+  run = gather(edit child, depot, began + time_limit)
   if run is not :ended(_, _) { kill(edit child) }
   run
 }
