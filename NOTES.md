@@ -36,7 +36,7 @@
 - A depot's rows always form a single link, even where two separate links would take one row fewer.
 - For a depot without limits, the built-in builder crashes, and so fails its depot, rather than give a link with more rows than it needs.
 - With limits, it gives a valid link. That has the fewest rows for up to eight duties, however short the time is. Otherwise, given time, it's the same in each run and comes close to the depot's floor.
-- Its search stops after a fixed amount of work, of up to about half a second for each 1,000 duties and 20 seconds in all. It also stops three quarters of the way through `--time-limit`, counted from when the first builder is started. A limit that's too short for any valid link still fails the depot.
+- Its search stops after a fixed amount of work, of up to about half a second for each 1,000 duties and 20 seconds in all. It also stops three quarters of the way through `--time-limit`, counted from when the first builder is started, or sooner if that would leave less than 10 ms of one core for each builder. A limit that's too short for any valid link still fails the depot.
 - The summary lists each depot that has a limit, more than eight duties and more rows than its floor, whoever built its link.
 - Each row of another builder's link takes a crew, padded or not, and so counts toward loans.
 - A depot's spare crews are those beyond the rows of its one link.

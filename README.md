@@ -62,7 +62,7 @@ The built-in builder always gives a valid link, with empty rows if need be. For 
 - total minutes of duty / `max_minutes`
 - (duties + duties / `max_run`) / 7.
 
-With plenty of time, it gives the same link in every run. But once three quarters of `--time-limit` have gone, it stops searching and gives the best link that it has. That may have more rows, and differ between runs.
+With plenty of time, it gives the same link in every run. But once three quarters of `--time-limit` have gone, or sooner if very many builders share each core, it stops searching and gives the best link that it has. That may have more rows, and differ between runs.
 
 The summary lists each depot that has a limit, more than eight duties and more rows than its floor, whoever built its link. A floor can't always be reached, so such a link may still be the best there is.
 
@@ -88,6 +88,7 @@ An ordinary depot of 1,000 duties takes under 0.1 seconds, or about half a secon
 - Names that only look alike count as two.
 - Above eight duties, easing a limit can add a row.
 - Builders stall if nobody reads standard error.
+- If `roster` itself runs at the lowest priority (`nice -n 19`), hundreds of busy builders can hold it up well past the time limit. It still merges no late answer.
 - Clock changes aren't allowed for. On the night that the clocks go forward, a rest can be an hour below the minimum.
 - A spreadsheet that opens the roster may alter a name such as `007`, `1E05` or `1-2`.
 
@@ -134,4 +135,4 @@ These are **only tested**:
 - The exit codes, the messages on standard error, that a repeated option is refused, and that `--out` can't be an input file.
 - A kill, a power cut or a failing disk leaves the old roster or the new one.
 
-Without limits, 200 depots with 200,000 duties take under a second, and 69 MB in the largest process. With limits, 200 depots of 1,000 duties take 2 seconds on four cores, or 20 if no floor can be reached.
+Without limits, 200 depots with 200,000 duties take under a second, and 69 MB in the largest process. With limits, 200 depots of 1,000 duties take 2 seconds on four cores, or about 30 if no floor can be reached.

@@ -22,6 +22,9 @@ const all_started = tasks.Notify.new()
 const builders_per_priority_step = 10
 const lowest_priority = 19
 
+// The processor time that it takes to start a builder and get its link, with plenty to spare.
+const builder_overhead = 10ms
+
 // Each builder has a task and a Children of its own, so one key does for all.
 const key = 0
 
@@ -75,9 +78,7 @@ pub fn build_links(all_depots: [Depot], builder: Command, time_limit: Duration) 
     // does, and is then killed.
     group: :tree(1s),
     priority: priority_for(all_depots.size),
-    // The last quarter is for all the builders to hand in their links, on a machine that they
-    // share.
-    settings: [protocol.search_time_variable(time_limit * 3 / 4)],
+    settings: [protocol.search_time_variable(search_time(all_depots.size, time_limit))],
     input_permit: exec.any_input(),
   }
 
@@ -99,6 +100,13 @@ pub fn build_links(all_depots: [Depot], builder: Command, time_limit: Duration) 
 fn priority_for(builder_count: Size) -> i8? {
   :ok(own) = Process.priority() else return none
   i8(min(own + builder_count / builders_per_priority_step, lowest_priority))
+}
+
+// Leaves enough of the time limit for all the builders to hand in their links, on the cores that
+// they share.
+fn search_time(builder_count: Size, time_limit: Duration) -> Duration {
+  kept_back = max(time_limit / 4, builder_overhead * builder_count / Process.cpu_count())
+  max(time_limit - kept_back, 0s)
 }
 
 fn run_builder(depot: Depot, builder: Command, options: exec.Start, time_limit: Duration) -> Run {

@@ -124,4 +124,10 @@ test "many builders get a lower priority than the planner, and none gets a highe
   expect priority_for(count) == i8(expected)
 }
 
+test "the search gets three quarters of the time, or less if many builders share each core" {
+  (cores, count, expected) = each((4, 200, 45s), (1, 200, 45s), (1, 2000, 40s), (1, 9000, 0s))
+  Process.processors = cores
+  expect search_time(count, 1m) == expected
+}
+
 test "no depots, no builders" { expect verdicts([]) == [] and Exec.calls == [] }
