@@ -88,6 +88,7 @@ An ordinary depot of 1,000 duties takes under 0.1 seconds, or about half a secon
 - Names that only look alike count as two.
 - Above eight duties, easing a limit can add a row.
 - Builders stall if nobody reads standard error.
+- Builders share the processor. With 250 or more busy ones to a core, each gets only milliseconds in five seconds, so even a quick one may not end in so short a limit.
 - If `roster` itself runs at the lowest priority (`nice -n 19`), hundreds of busy builders can hold it up well past the time limit. It still merges no late answer.
 - Clock changes aren't allowed for. On the night that the clocks go forward, a rest can be an hour below the minimum.
 - A spreadsheet that opens the roster may alter a name such as `007`, `1E05` or `1-2`.

@@ -3,6 +3,10 @@
 # a valid one.
 set -eu
 
+# Scripts run side by side, and hundreds of builders from another would take these ones' time.
+exec 9< "$PROGRAM"
+flock 9
+
 one_core=$(awk '/^Cpus_allowed_list/ { print $2 + 0 }' /proc/self/status)
 
 # week DEPOTS DUTIES LIMITS: gives each depot that many nine-hour earlies, lates and nights.

@@ -3,6 +3,10 @@
 # The roster is then checked against the two input files alone.
 set -eu
 
+# The scripts that time their builders don't run beside this one.
+exec 9< "$PROGRAM"
+flock --shared 9
+
 awk 'BEGIN {
   srand(1)
   split("mon tue wed thu fri sat sun", days)

@@ -2,6 +2,10 @@
 # Plans generated weeks under limits, and checks each roster against the two input files alone.
 set -eu
 
+# The scripts that time their builders don't run beside this one.
+exec 9< "$PROGRAM"
+flock --shared 9
+
 # weeks DEPOTS FEWEST MOST LIMITS: writes that many ordinary weeks, of FEWEST to MOST duties. They
 # last 7 to 9.5 hours, and are earlies, lates and nights, with fewer at weekends.
 weeks() {

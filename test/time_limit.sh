@@ -2,6 +2,10 @@
 # The time limit holds when hundreds of builders keep the processor busy.
 set -eu
 
+# Scripts run side by side, and hundreds of builders from another would take these ones' time.
+exec 9< "$PROGRAM"
+flock 9
+
 echo duty,depot,day,sign_on,sign_off > duties.csv
 
 # plan: gives ./builder five seconds, which isn't enough for some depots.
@@ -14,7 +18,7 @@ plan() {
   late=$(grep -c 'Busy.*: its builder ran past the time limit' summary || true)
   echo "exit code $code after $took seconds, with $late builders past the limit"
 
-  # This leaves room for the other scripts, which share the machine.
+  # This leaves room for a small or slow machine.
   test "$code" = 1 -a "$took" -le 20 -a "$late" = "$(grep -c Busy depots.csv)"
 }
 
