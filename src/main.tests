@@ -6,19 +6,23 @@ import server/scenarios {
   CommandResult, check_all_or_nothing, check_concurrent, read_file, run_command, start_command,
   wait, write_file,
 }
+import ./samples { depot_columns, duty_columns }
 
-const depots_csv = "depot,crews,min_rest\nAshford,3,720\nDover,1,720\n"
+const plan_command = "plan --depots depots.csv --duties duties.csv --out roster.csv"
+const roster_header = "depot,row,mon,tue,wed,thu,fri,sat,sun\n"
 
+const weekdays = "mon tue wed thu fri"
+const every_day = "{weekdays} sat sun"
+
+// The files that each test starts with, and the links that they give.
+const depots_csv = "{depot_columns}\nAshford,3,720\nDover,1,720\n"
 const duties_csv = """
-  duty,depot,day,sign_on,sign_off
+  {duty_columns}
   A1,Ashford,mon,360,840
   D1,Dover,mon,300,780
   D2,Dover,sun,900,1380
   """
 
-const plan_command = "plan --depots depots.csv --duties duties.csv --out roster.csv"
-
-const header = "depot,row,mon,tue,wed,thu,fri,sat,sun\n"
 const ashford_rows = "Ashford,1,A1,,,,,,\n"
 const dover_rows = "Dover,1,D1,,,,,,D2\nDover,2,,,,,,,\n"
 
@@ -30,6 +34,31 @@ fn with_tool(scene: fn()) {
     ("roster.csv", "last week's"),
   ]
   scenarios.run(main, autostart: false, files: files, other_programs: _ => main(), scene)
+}
+
+fn write_duties(rows: Str) { write_file("duties.csv", "{duty_columns}\n{rows}") }
+
+// The lines of a duty that's worked at the same times on each of these days.
+fn turn(name: Str, depot: Str, days: Str, sign_on: Int = 480, sign_off: Int = 960) -> Text {
+  days.words().map(day => "{name},{depot},{day},{sign_on},{sign_off}\n").join("")
+}
+
+// A duty on Monday for each of these names, so each one takes a row.
+fn mondays(depot: Str, names: Str) -> Text {
+  names.words().map(name => turn(name, depot, "mon", 360, 840)).join("")
+}
+
+fn expect_summary(depots: Str, duties: Str, summary: Str) {
+  with_tool(() => {
+    write_file("depots.csv", depots)
+    write_duties(duties)
+    expect run_command(plan_command) == CommandResult { stdout: summary }
+  })
+}
+
+fn expect_refusal(command: Str, message: Str) {
+  expect run_command(command) == CommandResult { exit_code: 2, stderr: "roster: {message}\n" }
+  expect read_file("roster.csv") == "last week's"
 }
 
 test "plan runs a builder for each depot, writes the roster and proposes loans" with scenarios {
@@ -44,7 +73,7 @@ test "plan runs a builder for each depot, writes the roster and proposes loans" 
     """
   with_tool(() => {
     expect run_command(plan_command) == CommandResult { stdout: summary }
-    expect read_file("roster.csv") == header + ashford_rows + dover_rows
+    expect read_file("roster.csv") == roster_header + ashford_rows + dover_rows
   })
 }
 
@@ -58,7 +87,7 @@ test "a depot whose builder crashes is named, and left out of the roster and the
     expect result.exit_code == 1 and not result.stdout.contains("Proposed loans")
     expect result.stdout.ends_with("  Ashford: its builder exited with code 101\n")
     expect result.stderr == "roster: the builder failed for Ashford\n"
-    expect read_file("roster.csv") == header + dover_rows
+    expect read_file("roster.csv") == roster_header + dover_rows
   })
 }
 
@@ -69,7 +98,7 @@ test "--builder chooses the program, and --time-limit how long it gets" with sce
     expect run_command("{plan_command} --builder slow --time-limit 3s").stdout
       .contains("Ashford: its builder ran past the time limit")
     _ = run_command("{plan_command} --builder slow --time-limit 5s")
-    expect read_file("roster.csv") == header + ashford_rows
+    expect read_file("roster.csv") == roster_header + ashford_rows
   })
 }
 
@@ -82,13 +111,13 @@ test "another builder's link that breaks a limit fails its depot" with scenarios
   answer = `{"rows":[[0,1,null,null,null,null,null]]}`
   rows = ["R1,Rye,mon", "R2,Rye,tue", "D1,Deal,mon", "D2,Deal,tue"].map(row => "{row},360,840\n")
   with_tool(() => {
-    write_file("depots.csv", "depot,crews,min_rest,{column}\nRye,2,720,{limit}\nDeal,0,720,\n")
-    write_file("duties.csv", "duty,depot,day,sign_on,sign_off\n" + rows.join(""))
+    write_file("depots.csv", "{depot_columns},{column}\nRye,2,720,{limit}\nDeal,0,720,\n")
+    write_duties(rows.join(""))
     Exec.register("other", Script { steps: [:read_to_end, :stdout(answer)] })
     result = run_command("{plan_command} --builder other")
     expect result.exit_code == 1 and not result.stdout.contains("Proposed loans")
     expect result.stdout.ends_with("  Rye: its builder gave a link in which {fault}\n")
-    expect read_file("roster.csv") == header + "Deal,1,D1,D2,,,,,\n"
+    expect read_file("roster.csv") == roster_header + "Deal,1,D1,D2,,,,,\n"
   })
 }
 
@@ -109,10 +138,10 @@ test "if every builder fails, the roster isn't replaced or created" with scenari
 
     """
   files: [(Str, [u8])] = [
-    ("depots.csv", "depot,crews,min_rest\nRye,1,720\nDeal,2,720\n"),
-    ("duties.csv", "duty,depot,day,sign_on,sign_off\nR1,Rye,mon,360,840\n"),
+    ("depots.csv", "{depot_columns}\nRye,1,720\nDeal,2,720\n"),
+    ("duties.csv", "{duty_columns}\nR1,Rye,mon,360,840\n"),
   ]
-  last_roster: Text? = each(header + "Rye,1,R1,,,,,,\n", none)
+  last_roster: Text? = each(roster_header + "Rye,1,R1,,,,,,\n", none)
   scenarios.run(main, autostart: false, files: files, () => {
     Exec.only_scripts = true
     if last_roster is some(text) { write_file("roster.csv", text) }
@@ -125,23 +154,18 @@ test "if every builder fails, the roster isn't replaced or created" with scenari
 test "the roster is replaced if only an idle depot's builder succeeds, or there are no depots"
     with scenarios {
   with_tool(() => {
-    write_file("duties.csv", "duty,depot,day,sign_on,sign_off\nA1,Ashford,mon,360,840\n")
+    write_duties("A1,Ashford,mon,360,840\n")
     Exec.register_once("/proc/self/exe", Script { steps: [:read_to_end], code: 101 })
     result = run_command(plan_command)
     expect result.exit_code == 1 and result.stderr == "roster: the builder failed for Ashford\n"
-    expect read_file("roster.csv") == header
+    expect read_file("roster.csv") == roster_header
 
     write_file("roster.csv", "last week's")
-    write_file("depots.csv", "depot,crews,min_rest\n")
-    write_file("duties.csv", "duty,depot,day,sign_on,sign_off\n")
+    write_file("depots.csv", "{depot_columns}\n")
+    write_duties("")
     expect run_command(plan_command) is CommandResult { exit_code: 0, stderr: "", .. }
-    expect read_file("roster.csv") == header
+    expect read_file("roster.csv") == roster_header
   })
-}
-
-fn expect_refusal(command: Str, message: Str) {
-  expect run_command(command) == CommandResult { exit_code: 2, stderr: "roster: {message}\n" }
-  expect read_file("roster.csv") == "last week's"
 }
 
 test "bad input is refused, and changes nothing" with scenarios {
@@ -172,11 +196,10 @@ fn expect_repeat_refused(command: Str, option: Str) {
 }
 
 test "a second duties file is refused, and doesn't take the place of the first" with scenarios {
-  columns = "duty,depot,day,sign_on,sign_off\n"
   with_tool(() => {
-    write_file("depots.csv", "depot,crews,min_rest\nNorth,1,720\nSouth,1,720\n")
-    write_file("north.csv", "{columns}N1,North,mon,360,840\n")
-    write_file("south.csv", "{columns}S1,South,mon,360,840\nS2,South,mon,420,900\n")
+    write_file("depots.csv", "{depot_columns}\nNorth,1,720\nSouth,1,720\n")
+    write_file("north.csv", "{duty_columns}\nN1,North,mon,360,840\n")
+    write_file("south.csv", "{duty_columns}\nS1,South,mon,360,840\nS2,South,mon,420,900\n")
     expect_repeat_refused(
       "plan --depots depots.csv --duties north.csv --duties south.csv --out roster.csv",
       "--duties",
@@ -194,22 +217,22 @@ test "any option that's given twice is refused, even with the same value" with s
 
 test "ditto marks are refused in either file, before any builder starts" with scenarios {
   duties = """
-    duty,depot,day,sign_on,sign_off,note
+    {duty_columns},note
     R1,Rye,mon,360,840,Route learning
     R2,Rye,mon,400,880,"
     R3,Rye,mon,420,900,"
 
     """
   with_tool(() => {
-    write_file("depots.csv", "depot,crews,min_rest\nRye,3,720\n")
+    write_file("depots.csv", "{depot_columns}\nRye,3,720\n")
     write_file("duties.csv", duties)
     expect_refusal(
       plan_command,
       "duties.csv: a quote isn't closed, on line 3 (a cell can't hold a line break)",
     )
 
-    write_file("depots.csv", "depot,crews,min_rest,note\nRye,1,720,\"\nDeal,2,720,\"\n")
-    write_file("duties.csv", "duty,depot,day,sign_on,sign_off\nR1,Rye,mon,360,840\n")
+    write_file("depots.csv", "{depot_columns},note\nRye,1,720,\"\nDeal,2,720,\"\n")
+    write_duties("R1,Rye,mon,360,840\n")
     expect_refusal(
       plan_command,
       "depots.csv: a quote isn't closed, on line 2 (a cell can't hold a line break)",
@@ -219,18 +242,18 @@ test "ditto marks are refused in either file, before any builder starts" with sc
 }
 
 test "a line that starts with # is a duty like any other" with scenarios {
-  duties = "duty,depot,day,sign_on,sign_off\nR1,Rye,mon,360,840\n#2,Rye,mon,400,880\n"
+  duties = "{duty_columns}\nR1,Rye,mon,360,840\n#2,Rye,mon,400,880\n"
   summary = """
     Depot  Duties  Crews  Rows  Lends  Borrows  Result
     Rye         2      2     2      0        0  covered
 
     """
   with_tool(() => {
-    write_file("depots.csv", "depot,crews,min_rest\nRye,2,720\n")
+    write_file("depots.csv", "{depot_columns}\nRye,2,720\n")
     write_file("duties.csv", duties)
     expect run_command(plan_command) == CommandResult { stdout: summary }
     saved = read_file("roster.csv") else panic("the roster is there")
-    expect csv.rows(saved, ',') == csv.rows(header + "Rye,1,R1,,,,,,\nRye,2,#2,,,,,,\n", ',')
+    expect csv.rows(saved, ',') == csv.rows(roster_header + "Rye,1,R1,,,,,,\nRye,2,#2,,,,,,\n", ',')
   })
 }
 
@@ -238,12 +261,12 @@ test "clock times are refused in either file" with scenarios {
   duties = weekdays.words().map(day => "R1,Rye,{day},0800,1600\n").join("")
   problem = "can't start with 0, on line 2 (times are in minutes, so 08:00 is 480)"
   with_tool(() => {
-    write_file("depots.csv", "depot,crews,min_rest\nRye,1,720\n")
-    write_file("duties.csv", "duty,depot,day,sign_on,sign_off\n{duties}")
+    write_file("depots.csv", "{depot_columns}\nRye,1,720\n")
+    write_duties(duties)
     expect_refusal(plan_command, "duties.csv: sign_on: {problem}")
 
-    write_file("depots.csv", "depot,crews,min_rest\nRye,1,0930\n")
-    write_file("duties.csv", "duty,depot,day,sign_on,sign_off\nR1,Rye,mon,360,840\n")
+    write_file("depots.csv", "{depot_columns}\nRye,1,0930\n")
+    write_duties("R1,Rye,mon,360,840\n")
     expect_refusal(plan_command, "depots.csv: min_rest: {problem}")
   })
 }
@@ -251,14 +274,11 @@ test "clock times are refused in either file" with scenarios {
 test "a rest in hours is refused" with scenarios {
   problem = "min_rest: can't be 1 to 59 (times are in minutes, so 12 hours is 720)"
   with_tool(() => {
-    write_file("depots.csv", "depot,crews,min_rest\nAshford,2,12\n")
-    write_file(
-      "duties.csv",
-      "duty,depot,day,sign_on,sign_off\nAL,Ashford,mon,840,1320\nAE,Ashford,tue,240,720\n",
-    )
+    write_file("depots.csv", "{depot_columns}\nAshford,2,12\n")
+    write_duties("AL,Ashford,mon,840,1320\nAE,Ashford,tue,240,720\n")
     expect_refusal(plan_command, "depots.csv: {problem}, on line 2")
 
-    write_file("depots.csv", "depot,crews,min_rest\nRye,1,720\nAshford,1,{each(1, 59)}\n")
+    write_file("depots.csv", "{depot_columns}\nRye,1,720\nAshford,1,{each(1, 59)}\n")
     expect_refusal(plan_command, "depots.csv: {problem}, on line 3")
   })
 }
@@ -277,11 +297,11 @@ test "a rest of 0 or 60 is kept to the minute" with scenarios {
     Lydd        2      2     1      0        0  1 spare
 
     """
-  expect_summary("depot,crews,min_rest\nRye,2,60\nDeal,2,60\nLydd,2,0\n", duties, summary)
+  expect_summary("{depot_columns}\nRye,2,60\nDeal,2,60\nLydd,2,0\n", duties, summary)
 }
 
 test "a time may be a plain 0, and other columns may start with one" with scenarios {
-  duties = "duty,depot,day,sign_on,sign_off,note\r\n"
+  duties = "{duty_columns},note\r\n"
     + "007,Rye,mon,0,480,\"Shed, then \"\"A\"\" road\"\r\n\r\n008,Rye,tue,60,540,0600"
   summary = """
     Depot  Duties  Crews  Rows  Lends  Borrows  Result
@@ -289,26 +309,10 @@ test "a time may be a plain 0, and other columns may start with one" with scenar
 
     """
   with_tool(() => {
-    write_file("depots.csv", "depot,crews,min_rest\nRye,01,0\n")
+    write_file("depots.csv", "{depot_columns}\nRye,01,0\n")
     write_file("duties.csv", duties)
     expect run_command(plan_command) == CommandResult { stdout: summary }
-    expect read_file("roster.csv") == header + "Rye,1,007,008,,,,,\n"
-  })
-}
-
-// The lines of a duty that's worked at the same times on each of these days.
-fn turn(name: Str, depot: Str, days: Str, sign_on: Int = 480, sign_off: Int = 960) -> Text {
-  days.words().map(day => "{name},{depot},{day},{sign_on},{sign_off}\n").join("")
-}
-
-const weekdays = "mon tue wed thu fri"
-const every_day = "{weekdays} sat sun"
-
-fn expect_summary(depots: Str, duties: Str, summary: Str) {
-  with_tool(() => {
-    write_file("depots.csv", depots)
-    write_file("duties.csv", "duty,depot,day,sign_on,sign_off\n{duties}")
-    expect run_command(plan_command) == CommandResult { stdout: summary }
+    expect read_file("roster.csv") == roster_header + "Rye,1,007,008,,,,,\n"
   })
 }
 
@@ -329,7 +333,7 @@ test "max_duties adds rows, and the loans follow" with scenarios {
 
     """
   expect_summary(
-    "depot,crews,min_rest,max_duties\nRye,2,720,5\nDeal,2,720,\nHythe,1,720,3\nLydd,1,720,5\n",
+    "{depot_columns},max_duties\nRye,2,720,5\nDeal,2,720,\nHythe,1,720,3\nLydd,1,720,5\n",
     duties,
     summary,
   )
@@ -344,11 +348,7 @@ test "a row may reach max_minutes, with its Sunday night counted whole" with sce
     Deal        5      2     2      0        0  covered
 
     """
-  expect_summary(
-    "depot,crews,min_rest,max_minutes\nRye,2,720,2400\nDeal,2,720,2399\n",
-    duties,
-    summary,
-  )
+  expect_summary("{depot_columns},max_minutes\nRye,2,720,2400\nDeal,2,720,2399\n", duties, summary)
 }
 
 test "max_run counts across the wrap, and needs a clear day" with scenarios {
@@ -363,7 +363,7 @@ test "max_run counts across the wrap, and needs a clear day" with scenarios {
 
     """
   expect_summary(
-    "depot,crews,min_rest,max_run\nRye,2,720,5\nDeal,2,720,4\nHythe,2,720,13\n",
+    "{depot_columns},max_run\nRye,2,720,5\nDeal,2,720,4\nHythe,2,720,13\n",
     duties,
     summary,
   )
@@ -383,7 +383,7 @@ test "the day after a sign-off past midnight isn't clear" with scenarios {
 
     """
   expect_summary(
-    "depot,crews,min_rest,max_run\nRye,2,720,6\nDeal,2,720,6\nHythe,2,720,4\nLydd,2,720,3\n",
+    "{depot_columns},max_run\nRye,2,720,6\nDeal,2,720,6\nHythe,2,720,4\nLydd,2,720,3\n",
     duties,
     summary,
   )
@@ -408,7 +408,7 @@ test "the summary lists a depot of nine duties that's above its floor" with scen
 
     """
   expect_summary(
-    "depot,crews,min_rest,max_minutes\nRye,8,720,900\nDeal,9,720,900\nLydd,0,720,900\n",
+    "{depot_columns},max_minutes\nRye,8,720,900\nDeal,9,720,900\nLydd,0,720,900\n",
     duties,
     summary,
   )
@@ -459,7 +459,7 @@ test "an ordinary week of 191 duties reaches its floor" with scenarios {
 
     """
   expect_summary(
-    "depot,crews,min_rest,max_duties,max_minutes,max_run\nAshford,42,720,5,2640,6\n",
+    "{depot_columns},max_duties,max_minutes,max_run\nAshford,42,720,5,2640,6\n",
     duties,
     summary,
   )
@@ -483,17 +483,17 @@ test "with time to spare, hard limits get the whole search" with scenarios {
   with_tool(() => {
     write_file(
       "depots.csv",
-      "depot,crews,min_rest,max_duties,max_minutes,max_run\nAshford,26,720,5,2640,6\n",
+      "{depot_columns},max_duties,max_minutes,max_run\nAshford,26,720,5,2640,6\n",
     )
-    write_file("duties.csv", "duty,depot,day,sign_on,sign_off\n{duties}")
+    write_duties(duties)
     expect run_command("{plan_command} --time-limit 8s") == CommandResult { stdout: summary }
   })
 }
 
 test "a misspelled limit is refused" with scenarios {
   with_tool(() => {
-    write_file("depots.csv", "depot,crews,min_rest,max_duties,max_hours\nRye,2,720,5,44\n")
-    write_file("duties.csv", "duty,depot,day,sign_on,sign_off\nR1,Rye,mon,360,840\n")
+    write_file("depots.csv", "{depot_columns},max_duties,max_hours\nRye,2,720,5,44\n")
+    write_duties("R1,Rye,mon,360,840\n")
     expect_refusal(
       plan_command,
       "depots.csv: column max_hours isn't max_duties, max_minutes or max_run, on line 1",
@@ -503,12 +503,12 @@ test "a misspelled limit is refused" with scenarios {
 
 test "a duty that's longer than its depot's max_minutes is refused by plan and by link"
     with scenarios {
-  duties = "duty,depot,day,sign_on,sign_off\nR1,Rye,mon,360,840\nR2,Rye,tue,360,841\n"
+  duties = "{duty_columns}\nR1,Rye,mon,360,840\nR2,Rye,tue,360,841\n"
   duty = `{"name":"R2","day":"tue","sign_on":360,"sign_off":841}`
   request = `{"name":"Rye","crews":2,"min_rest":720,"max_minutes":480,"duties":[` + duty + "]}"
   problem = "duty R2 lasts 481 minutes, but its depot's max_minutes is 480"
   with_tool(() => {
-    write_file("depots.csv", "depot,crews,min_rest,max_minutes\nRye,2,720,480\n")
+    write_file("depots.csv", "{depot_columns},max_minutes\nRye,2,720,480\n")
     write_file("duties.csv", duties)
     expect_refusal(plan_command, "duties.csv: {problem}, on line 3")
     expect run_command("link", input: request)
@@ -516,12 +516,7 @@ test "a duty that's longer than its depot's max_minutes is refused by plan and b
   })
 }
 
-// A duty on Monday for each of these names, so each one takes a row.
-fn mondays(depot: Str, names: Str) -> Text {
-  names.words().map(name => turn(name, depot, "mon", 360, 840)).join("")
-}
-
-const partners_header = "depot,crews,min_rest,borrows_from\n"
+const partners_header = "{depot_columns},borrows_from\n"
 
 test "a short depot borrows from its partner, though another has more to spare" with scenarios {
   duties = mondays("Ashford", "A1")
@@ -631,7 +626,7 @@ test "a partner's loan covers the rows that a limit adds" with scenarios {
 
     """
   expect_summary(
-    "depot,crews,min_rest,max_duties,borrows_from\nBrighton,9,720,,\nDover,1,720,5,Ashford\nAshford,3,720,,\n",
+    "{depot_columns},max_duties,borrows_from\nBrighton,9,720,,\nDover,1,720,5,Ashford\nAshford,3,720,,\n",
     duties,
     summary,
   )
@@ -757,8 +752,8 @@ test "naming partners changes the loans as the model does, and never the roster"
 
   expected = model_loans(edit spare, partners)
   with_tool(() => {
-    write_file("duties.csv", "duty,depot,day,sign_on,sign_off\n{duties}")
-    write_file("depots.csv", "depot,crews,min_rest\n{plain}")
+    write_duties(duties)
+    write_file("depots.csv", "{depot_columns}\n{plain}")
     expect run_command(plan_command).exit_code == 0
     roster = read_file("roster.csv")
 
@@ -787,8 +782,8 @@ test "an unknown partner, a depot that names itself and a second borrows_from ar
     ),
   )
   with_tool(() => {
-    write_file("depots.csv", "depot,crews,min_rest,borrows_from{more_columns}\n{rows}")
-    write_file("duties.csv", "duty,depot,day,sign_on,sign_off\nD1,Dover,mon,360,840\n")
+    write_file("depots.csv", "{depot_columns},borrows_from{more_columns}\n{rows}")
+    write_duties("D1,Dover,mon,360,840\n")
     expect_refusal(plan_command, "depots.csv: {problem}")
     expect Exec.spawn never called
   })
@@ -879,8 +874,8 @@ test "a run that's interrupted leaves the old roster alone" with scenarios {
 // them.
 test "a kill, a power cut or a failing disk leaves the old roster or the new one" with scenarios {
   with_tool(() => {
-    write_file("depots.csv", "depot,crews,min_rest\n")
-    write_file("duties.csv", "duty,depot,day,sign_on,sign_off\n")
+    write_file("depots.csv", "{depot_columns}\n")
+    write_duties("")
     check_all_or_nothing(plan_command)
   })
 }
@@ -891,19 +886,19 @@ fn is_named_as_failed(result: CommandResult, depot: Str) -> Bool {
 }
 
 fn expect_linked_or_named(result: CommandResult) {
-  var expected: Text = header
+  var expected: Text = roster_header
   if not is_named_as_failed(result, "Ashford") { expected += ashford_rows }
   if not is_named_as_failed(result, "Dover") { expected += dover_rows }
-  if expected == header { expected = "last week's" }
+  if expected == roster_header { expected = "last week's" }
 
   saved = read_file("roster.csv")
   if result.exit_code is 0 | 1 {
     expect saved == expected
-    expect (result.exit_code == 0) == (saved == header + ashford_rows + dover_rows)
+    expect (result.exit_code == 0) == (saved == roster_header + ashford_rows + dover_rows)
   } else if saved != "last week's" and Stderr.write returned :failed(_) {
     // Both the summary and standard error were lost, so there was no way to name a depot.
     whole_links: [Str] = [ashford_rows, dover_rows, ashford_rows + dover_rows]
-    expect whole_links.any(rows => saved == header + rows)
+    expect whole_links.any(rows => saved == roster_header + rows)
   } else {
     // The command itself failed or was stopped, before or after its save.
     expect saved == "last week's" or saved == expected

@@ -5,6 +5,10 @@ import ./depots { Day, Depot, Duty, Name, Rest, SignOff, SignOn }
 import ./links { Link, Slot }
 import ./outcomes { Outcome }
 
+// The headings that each input file has to have.
+pub const depot_columns = "depot,crews,min_rest"
+pub const duty_columns = "duty,depot,day,sign_on,sign_off"
+
 pub fn duty(day: Day, sign_on: SignOn, sign_off: SignOff) -> Duty {
   Duty { name: "{day}-{sign_on}", day, sign_on, sign_off }
 }
@@ -54,7 +58,8 @@ pub fn awkward_depot(edit rng: random.Rng, duty_count: Size) -> Depot {
   awkward
 }
 
-// The model, in the ticket's words. Returns the columns of the limits that a link breaks.
+// The model of the working limits, which shares no code with the check in links.stet. Returns the
+// columns of the limits that a link breaks.
 pub fn broken_limits(given: Depot, slots: [Slot]) -> List<Text> {
   var broken = List<Text>()
   rows = slots.chunks(7).map(row => row.filter_map(slot => slot.map(at => copy given.duties[at])))
