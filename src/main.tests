@@ -1,9 +1,7 @@
 // Runs the real main on a simulated machine. The tests in end_to_end/ share these helpers, and have
 // a file for each subject.
 import exec { Script }
-import server/scenarios {
-  CommandResult, check_all_or_nothing, read_file, run_command, start_command, wait, write_file,
-}
+import server/scenarios { CommandResult, read_file, run_command, write_file }
 import ./samples { depot_columns, duty_columns }
 
 pub const plan_command = "plan --depots depots.csv --duties duties.csv --out roster.csv"
@@ -21,8 +19,8 @@ pub const duties_csv = """
   D2,Dover,sun,900,1380
   """
 
-const ashford_rows = "Ashford,1,A1,,,,,,\n"
-const dover_rows = "Dover,1,D1,,,,,,D2\nDover,2,,,,,,,\n"
+pub const ashford_rows = "Ashford,1,A1,,,,,,\n"
+pub const dover_rows = "Dover,1,D1,,,,,,D2\nDover,2,,,,,,,\n"
 
 // A builder that has no script is this same program.
 pub fn with_tool(scene: fn()) {
@@ -159,141 +157,4 @@ test "the roster is replaced if only an idle depot's builder succeeds, or there 
     expect run_command(plan_command) is CommandResult { exit_code: 0, stderr: "", .. }
     expect read_file("roster.csv") == roster_header
   })
-}
-
-test "a roster that can't be saved is reported" with scenarios {
-  with_tool(() => {
-    result = run_command(plan_command.replace("roster.csv", "nowhere/roster.csv"))
-    expect result.exit_code == 3 and result.stderr.starts_with("roster: couldn't save the roster")
-  })
-}
-
-test "link answers one depot's request" with scenarios {
-  duty = `{"name":"A1","day":"tue","sign_on":360,"sign_off":840}`
-  request = `{"name":"Ashford","crews":1,"min_rest":720,"duties":[` + duty + "]}"
-  with_tool(() => {
-    expect run_command("link", input: request)
-      == CommandResult { stdout: `{"rows":[[null,0,null,null,null,null,null]]}` + "\n" }
-
-    cut_short = run_command("link", input: request.first_bytes(60))
-    expect cut_short.exit_code == 2 and cut_short.stdout == ""
-  })
-}
-
-test "link takes a rest of under an hour" with scenarios {
-  duty = `{"name":"R1","day":"tue","sign_on":360,"sign_off":840}`
-  request = `{"name":"Rye","crews":1,"min_rest":12,"duties":[` + duty + "]}"
-  with_tool(() => {
-    expect run_command("link", input: request)
-      == CommandResult { stdout: `{"rows":[[null,0,null,null,null,null,null]]}` + "\n" }
-  })
-}
-
-test "link refuses a time to search until that it can't read" with scenarios {
-  request = `{"name":"Rye","crews":1,"min_rest":720}`
-  with_tool(() => {
-    result = run_command("ROSTER_SEARCH_UNTIL=soon link", input: request)
-    expect result.exit_code == 2 and result.stderr.contains("ROSTER_SEARCH_UNTIL")
-  })
-}
-
-test "link refuses a bad limit" with scenarios {
-  column: Str = each("max_duties", "max_minutes", "max_run")
-  limit: Str = each("0", "10081", "1.5", `"5"`)
-  request = `{"name":"Rye","crews":1,"min_rest":720,` + "\"{column}\":{limit}}"
-  with_tool(() => {
-    result = run_command("link", input: request)
-    expect result.exit_code == 2 and result.stdout == "" and result.stderr.contains(column)
-  })
-}
-
-test "the roster is written only after every builder has exited" with scenarios {
-  with_tool(() => {
-    // Either one may be the last to end, by itself or at the time limit, with a link or without.
-    answers: [Str] = [
-      `{"rows":[[0,null,null,null,null,null,null]]}`,
-      `{"rows":[[0,null,null,null,null,null,1],[null,null,null,null,null,null,null]]}`,
-    ]
-    var has_link = false
-    for answer in answers {
-      (duration, output) = (each(1s, 30s, 1h), each(answer, ""))
-      script = Script { steps: [:read_to_end, :sleep(duration), :stdout(output)] }
-      Exec.register_once("/proc/self/exe", script)
-      if duration < 1m and output == answer { has_link = true }
-    }
-
-    _ = run_command(plan_command)
-    expect Disk.draft.calls.size == if has_link { 1 } else { 0 }
-    expect (read_file("roster.csv") != "last week's") == has_link
-    expect before Disk.draft(_, _, _, _) {
-      Exec.has_ended.calls.count(call => call.result == true) == 2
-    }
-  })
-}
-
-test "a run that's interrupted leaves the old roster alone" with scenarios {
-  with_tool(() => {
-    Exec.register_once("/proc/self/exe", Script { steps: [:sleep(1h)] })
-    planner = start_command(plan_command)
-    wait(10s)
-    planner.signal(each(:int, :term, :kill))
-    expect planner.wait_for_exit(1m) != 0
-    expect read_file("roster.csv") == "last week's"
-  })
-}
-
-// With no depots there's no builder to kill, so there's only one new roster. The next test has
-// them.
-test "a kill, a power cut or a failing disk leaves the old roster or the new one" with scenarios {
-  with_tool(() => {
-    write_file("depots.csv", "{depot_columns}\n")
-    write_duties("")
-    check_all_or_nothing(plan_command)
-  })
-}
-
-// A fault may lose either stream.
-fn is_named_as_failed(result: CommandResult, depot: Str) -> Bool {
-  result.stderr.contains(depot) or result.stdout.contains("{depot}: its builder")
-}
-
-fn expect_linked_or_named(result: CommandResult) {
-  var expected: Text = roster_header
-  if not is_named_as_failed(result, "Ashford") { expected += ashford_rows }
-  if not is_named_as_failed(result, "Dover") { expected += dover_rows }
-  if expected == roster_header { expected = "last week's" }
-
-  saved = read_file("roster.csv")
-  if result.exit_code is 0 | 1 {
-    expect saved == expected
-    expect (result.exit_code == 0) == (saved == roster_header + ashford_rows + dover_rows)
-  } else if saved != "last week's" and Stderr.write returned :failed(_) {
-    // Both the summary and standard error were lost, so there was no way to name a depot.
-    whole_links: [Str] = [ashford_rows, dover_rows, ashford_rows + dover_rows]
-    expect whole_links.any(rows => saved == roster_header + rows)
-  } else {
-    // The command itself failed or was stopped, before or after its save.
-    expect saved == "last week's" or saved == expected
-  }
-}
-
-test "whatever fails, a depot's whole link is in the roster or its failure is named"
-    with scenarios {
-  with_tool(() => expect_linked_or_named(simulate(() => run_command(plan_command))))
-}
-
-const lost_answer = "error(Stdout.write_unbuffered, 1, failed(other))"
-
-test "a failed depot is named even if the summary is lost" with scenarios {
-  faults = "{lost_answer}, error(Stdout.write_unbuffered, 3, failed(other))"
-  with_tool(() => {
-    result = simulate(replay: faults, () => run_command(plan_command))
-    expect result.exit_code == 3 and result.stderr.contains("the builder failed for Dover")
-    expect_linked_or_named(result)
-  })
-}
-
-test "with nowhere to report a failure, the roster still has only whole links" with scenarios {
-  faults = "{lost_answer}, error(Stderr.write, 1, failed(other)), crash(Disk.sync_yielding, 2)"
-  with_tool(() => expect_linked_or_named(simulate(replay: faults, () => run_command(plan_command))))
 }
