@@ -2,10 +2,7 @@ import random
 import ./depots { Day, TooLong }
 import ./fewest
 import ./links { Link }
-import ./samples { depot, duty, has_too_long_a_duty }
-
-// Fails unless the link is valid.
-fn rows_built(for_depot: Depot) -> Size { Link.checked(for_depot, build(for_depot)).row_count() }
+import ./samples { depot, duty, has_too_long_a_duty, rows_built }
 
 // The model: tries every order of the duties, and works each one as soon as the rules allow.
 fn fewest_rows(duties: [Duty], min_rest: Int, order: [Size] = [0]) -> Int {

@@ -1,6 +1,7 @@
 import random
+import ./samples { depot_columns, duty_columns }
 
-const two_depots = "depot,crews,min_rest\nAshford,3,720\nDover,0,660\n"
+const two_depots = "{depot_columns}\nAshford,3,720\nDover,0,660\n"
 
 fn read_both(depots_text: Str, duties_text: Str) -> List<Depot> {
   var all_depots = parse_depots(depots_text)
@@ -8,18 +9,13 @@ fn read_both(depots_text: Str, duties_text: Str) -> List<Depot> {
   all_depots
 }
 
-fn depots_problem(rows: Str) -> Text {
-  _ = parse_depots("depot,crews,min_rest\n{rows}") catch e { return e.message }
-  "accepted"
-}
-
-fn duties_problem(rows: Str) -> Text {
-  _ = read_both(two_depots, "duty,depot,day,sign_on,sign_off\n{rows}") catch e { return e.message }
+fn problem_in(depots_text: Str, duties_text: Str = duty_columns) -> Text {
+  _ = read_both(depots_text, duties_text) catch e { return e.message }
   "accepted"
 }
 
 test "each duty goes to its depot" {
-  duties = "duty,depot,day,sign_on,sign_off\nN1,Dover,sun,1320,1800\n"
+  duties = "{duty_columns}\nN1,Dover,sun,1320,1800\n"
   night = Duty { name: "N1", day: :sun, sign_on: 1320, sign_off: 1800 }
   expect read_both(two_depots, duties) == [
     Depot { name: "Ashford", crews: 3, min_rest: 720 },
@@ -46,7 +42,7 @@ test "a column that's needed can't be there twice" {
 }
 
 test "blank lines count toward a mistake's line number" {
-  start = "\nnote,depot,crews,min_rest\n,Dover,1,720\r\n\r\n"
+  start = "\nnote,{depot_columns}\n,Dover,1,720\r\n\r\n"
   expect parse_depots("{start},dover,1,720\n") fails InvalidInput {
     message: "depot dover is listed twice, on line 5",
   }
@@ -57,7 +53,7 @@ test "blank lines count toward a mistake's line number" {
 }
 
 test "a heading of two lines is refused" {
-  expect parse_depots("\n\"last\nnote\",depot,crews,min_rest\n,Dover,1,720\n") fails InvalidInput {
+  expect parse_depots("\n\"last\nnote\",{depot_columns}\n,Dover,1,720\n") fails InvalidInput {
     message: "a quote isn't closed, on line 2 (a cell can't hold a line break)",
   }
 }
@@ -231,13 +227,15 @@ test "a time is read as minutes, unless it has a 0 in front or is a rest in hour
 test "no character at the start of a line makes it a comment" {
   name = "{Char(each(u8('!')..='~'))}2"
   cell = if name.has(',') or name.has('"') { "\"{name.replace("\"", "\"\"")}\"" } else { name }
-  expect parse_depots("depot,crews,min_rest\nRye,1,720\n{cell},2,660\n")
+  expect parse_depots("{depot_columns}\nRye,1,720\n{cell},2,660\n")
     == [Depot { name: "Rye", crews: 1, min_rest: 720 }, Depot { name, crews: 2, min_rest: 660 }]
 }
 
 test "a file with no header is refused" {
   expect read_both(two_depots, "") fails InvalidInput { message: "there's no column named duty" }
 }
+
+fn depots_problem(rows: Str) -> Text { problem_in("{depot_columns}\n{rows}") }
 
 test depots_problem {
   "A,1,10080"        => "accepted"
@@ -250,6 +248,8 @@ test depots_problem {
   "A\tB,1,720"       => "depot: can't have a control character, on line 2"
   "A,1"              => "a row has a different number of cells than the header, on line 2"
 }
+
+fn duties_problem(rows: Str) -> Text { problem_in(two_depots, "{duty_columns}\n{rows}") }
 
 test duties_problem {
   "D1,Dover,mon,0,2880\nD1,Dover,tue,1439,1440" => "accepted"
@@ -288,11 +288,7 @@ test "each limit reaches its own field, and an empty cell or a missing column se
 }
 
 fn limits_problem(headings: Str, cells: Str) -> Text {
-  _ = parse_depots("\n{headings},depot,crews,min_rest\n{cells},Rye,2,720") catch e {
-    return e.message
-  }
-
-  "accepted"
+  problem_in("\n{headings},{depot_columns}\n{cells},Rye,2,720")
 }
 
 test limits_problem {
@@ -317,14 +313,13 @@ test limits_problem {
 }
 
 test "a misspelled limit is refused after a byte-order mark, and with no depots" {
-  expect parse_depots("\u{feff}max_runs,depot,crews,min_rest\n") fails InvalidInput {
+  expect parse_depots("\u{feff}max_runs,{depot_columns}\n") fails InvalidInput {
     message: "column max_runs isn't max_duties, max_minutes or max_run, on line 1",
   }
 }
 
 test "in the duties file, a heading that begins with max is one to ignore" {
-  duties =
-    "duty,depot,day,sign_on,sign_off,max_speed,max_minutes,max_minutes\nN1,Dover,sun,0,60,90,01,"
+  duties = "{duty_columns},max_speed,max_minutes,max_minutes\nN1,Dover,sun,0,60,90,01,"
   expect read_both(two_depots, duties)[1].duties.size == 1
 }
 
@@ -347,14 +342,12 @@ test "a partner may be listed earlier or later, be shared, and name its borrower
 test "a partner's name is matched like any depot's, whatever it looks like" {
   (listed, named): (Str, Str) =
     each(("\u{c9}tap", "e\u{301}TAP\u{a0}"), ("007", "007"), ("None", "none"), ("NULL", "null"))
-  expect partners_in("depot,crews,min_rest,borrows_from\nRye,1,720,{named}\n{listed},1,720,\n")
+  expect partners_in("{depot_columns},borrows_from\nRye,1,720,{named}\n{listed},1,720,\n")
     == [1, none]
 }
 
 fn partners_problem(rye: Str, deal: Str) -> Text {
-  text = "depot,crews,min_rest,borrows_from\nRye,1,720,{rye}\n\nDeal,1,720,{deal}\n"
-  _ = parse_depots(text) catch e { return e.message }
-  "accepted"
+  problem_in("{depot_columns},borrows_from\nRye,1,720,{rye}\n\nDeal,1,720,{deal}\n")
 }
 
 test partners_problem {
@@ -366,6 +359,6 @@ test partners_problem {
 }
 
 test "in the duties file, borrows_from is a column to ignore" {
-  duties = "duty,depot,day,sign_on,sign_off,borrows_from,borrows_from\nN1,Dover,sun,0,60,Ashford,x"
+  duties = "{duty_columns},borrows_from,borrows_from\nN1,Dover,sun,0,60,Ashford,x"
   expect read_both(two_depots, duties).map(depot => depot.partner) == [none, none]
 }

@@ -2,15 +2,7 @@ import random
 import ./builder
 import ./depots { Day }
 import ./links { Link }
-import ./samples { awkward_depot, broken_limits, depot, duty }
-
-// Fails unless the link is valid.
-fn rows_of(for_depot: Depot, slots: [Slot]) -> Size {
-  expect broken_limits(for_depot, slots) == []
-  Link.checked(for_depot, slots).row_count()
-}
-
-fn rows_built(for_depot: Depot) -> Size { rows_of(for_depot, builder.build(for_depot)) }
+import ./samples { awkward_depot, depot, duty, rows_built, rows_of }
 
 // The model: tries each duty from `next` on in every row that's free on its day. The rows form a
 // cycle, so the first duty only needs trying in the first.

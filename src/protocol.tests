@@ -1,7 +1,5 @@
 import ./depots { TooLong }
-import ./samples { depot, duty, has_too_long_a_duty }
-
-const no_hurry = MonotonicTime.distant_future()
+import ./samples { depot, duty, has_too_long_a_duty, no_hurry }
 
 test "the request and the answer are plain JSON" {
   request = encode_request(depot(720, [duty(:tue, 360, 840)]))

@@ -9,6 +9,8 @@ import ./outcomes { Outcome }
 pub const depot_columns = "depot,crews,min_rest"
 pub const duty_columns = "duty,depot,day,sign_on,sign_off"
 
+pub const no_hurry = MonotonicTime.distant_future()
+
 pub fn duty(day: Day, sign_on: SignOn, sign_off: SignOff) -> Duty {
   Duty { name: "{day}-{sign_on}", day, sign_on, sign_off }
 }
@@ -20,6 +22,14 @@ pub fn depot(min_rest: Rest, duties: [Duty]) -> Depot {
 pub fn has_too_long_a_duty(given: Depot) -> Bool {
   given.max_minutes is some(most) and given.duties.any(one => one.sign_off - one.sign_on > most)
 }
+
+// Fails unless the link is valid, both by the real check and by the model.
+pub fn rows_of(given: Depot, slots: [Slot]) -> Size {
+  expect broken_limits(given, slots) == []
+  Link.checked(given, slots).row_count()
+}
+
+pub fn rows_built(given: Depot) -> Size { rows_of(given, builder.build(given)) }
 
 pub fn built(name: Name, crews: Size, duties: [Duty]) -> Outcome {
   named = Depot { name, crews, min_rest: 720, duties }

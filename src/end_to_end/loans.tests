@@ -123,45 +123,38 @@ test "a partner's loan covers the rows that a limit adds" with scenarios {
   )
 }
 
-test "a partner isn't left short, and its borrower looks elsewhere for the rest" with scenarios {
-  duties = mondays("Ashford", "A1 A2") + mondays("Dover", "D1 D2 D3 D4")
-  summary = """
-    Depot     Duties  Crews  Rows  Lends  Borrows  Result
-    Ashford        2      3     2      1        0  covered
-    Dover          4      1     4      0        3  covered
-    Brighton       0      5     0      2        0  3 spare
-
-    Proposed loans:
-      Ashford lends 1 crew to Dover (partner)
-      Brighton lends 2 crews to Dover
-
-    """
-  expect_summary(
-    "{partners_header}Ashford,3,720,\nDover,1,720,Ashford\nBrighton,5,720,\n",
-    duties,
-    summary,
-  )
-}
-
-test "a partner lends its one spare crew first, though another could cover the whole shortage"
+test "a partner lends just its one spare crew, and first, though another could cover the shortage"
     with scenarios {
-  duties = mondays("Ashford", "A1") + mondays("Brighton", "B1") + mondays("Dover", "D1 D2 D3 D4")
+  (depots, other_duties, figures): (Str, Text, Str) = each(
+    (
+      "Ashford,3,720,\nDover,1,720,Ashford\nBrighton,5,720,\n",
+      mondays("Ashford", "A1 A2"),
+      """
+        Ashford        2      3     2      1        0  covered
+        Dover          4      1     4      0        3  covered
+        Brighton       0      5     0      2        0  3 spare
+        """,
+    ),
+    (
+      "Ashford,2,720,\nBrighton,6,720,\nDover,1,720,Ashford\n",
+      mondays("Ashford", "A1") + mondays("Brighton", "B1"),
+      """
+        Ashford        1      2     1      1        0  covered
+        Brighton       1      6     1      2        0  3 spare
+        Dover          4      1     4      0        3  covered
+        """,
+    ),
+  )
   summary = """
     Depot     Duties  Crews  Rows  Lends  Borrows  Result
-    Ashford        1      2     1      1        0  covered
-    Brighton       1      6     1      2        0  3 spare
-    Dover          4      1     4      0        3  covered
+    {figures}
 
     Proposed loans:
       Ashford lends 1 crew to Dover (partner)
       Brighton lends 2 crews to Dover
 
     """
-  expect_summary(
-    "{partners_header}Ashford,2,720,\nBrighton,6,720,\nDover,1,720,Ashford\n",
-    duties,
-    summary,
-  )
+  expect_summary(partners_header + depots, other_duties + mondays("Dover", "D1 D2 D3 D4"), summary)
 }
 
 test "a failed depot neither lends to the depot that names it, nor borrows from its own partner"
