@@ -3,7 +3,8 @@ import csv
 import exec
 import server/scenarios { CommandResult, read_file, run_command, write_file }
 import ../main {
-  depots_csv, duties_csv, plan_command, roster_header, weekdays, with_tool, write_duties,
+  depots_csv, duties_csv, plan_command, roster_header, weekdays, with_files, with_tool,
+  write_duties,
 }
 import ../samples { depot_columns, duty_columns }
 
@@ -17,6 +18,25 @@ fn expect_repeat_refused(command: Str, option: Str) {
   expect result.exit_code == 2 and result.stdout == ""
   expect result.stderr.contains("{option} was given twice")
   expect read_file("roster.csv") == "last week's" and Exec.spawn never called
+}
+
+test "a spreadsheet's export is read, whatever its columns' order, case and spacing"
+    with scenarios {
+  depots = "\u{feff}Min_Rest, Note ,DEPOT,note,crews\r\n720,a, \"Ashford, Kent\" ,b, 3\r\n\r\n720,,Dover,,1\r\n"
+  duties = "\u{feff}Day,Sign_Off,Depot,max_speed,Duty,Sign_On\r\n"
+    + "mon,840,\"ASHFORD, KENT\",90,A1,360\r\nmon,840, dover ,90,D1,360.0\r\nmon,840,Dover,,D2,360"
+  summary = """
+    Depot          Duties  Crews  Rows  Lends  Borrows  Result
+    Ashford, Kent       1      3     1      1        0  1 spare
+    Dover               2      1     2      0        1  covered
+
+    Proposed loans:
+      Ashford, Kent lends 1 crew to Dover
+
+    """
+  with_files([("depots.csv", depots), ("duties.csv", duties)], () => {
+    expect run_command(plan_command) == CommandResult { stdout: summary }
+  })
 }
 
 test "a line that starts with # is a duty like any other" with scenarios {
@@ -62,12 +82,21 @@ test "bad input is refused, and changes nothing" with scenarios {
       plan_command.replace("roster.csv", "depots.csv"),
       "--out would overwrite depots.csv",
     )
+    expect read_file("depots.csv") == depots_csv and read_file("duties.csv") == duties_csv
     expect run_command("{plan_command} --time-limit 0s").exit_code == 2
 
     write_file("duties.csv", duties_csv.replace("D2,Dover", "D2,Deal"))
     expect_refusal(plan_command, "duties.csv: depot Deal isn't in the depots file, on line 4")
     write_file("depots.csv", depots_csv + "DOVER,2,720\n")
     expect_refusal(plan_command, "depots.csv: depot DOVER is listed twice, on line 4")
+  })
+}
+
+test "a duty's name may be used again on another day, but not on the same one" with scenarios {
+  with_tool(() => {
+    write_file("depots.csv", "{depot_columns}\nRye,1,720\nDeal,1,720\n")
+    write_duties("X1,Rye,mon,360,840\nX1,Deal,tue,360,840\n\nx1,Deal,mon,900,1380\n")
+    expect_refusal(plan_command, "duties.csv: duty x1 is listed twice on mon, on line 5")
   })
 }
 

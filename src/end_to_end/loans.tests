@@ -9,6 +9,32 @@ import ../samples { depot_columns }
 
 const partners_header = "{depot_columns},borrows_from\n"
 
+test "the shortest depot borrows first, and a tie goes to the one that's listed first"
+    with scenarios {
+  duties = mondays("Rye", "R1")
+    + mondays("Deal", "D1 D2 D3")
+    + mondays("Hythe", "H1 H2 H3")
+    + mondays("Ashford", "A1")
+  summary = """
+    Depot    Duties  Crews  Rows  Lends  Borrows  Result
+    Rye           1      0     1      0        0  1 short
+    Deal          3      0     3      0        2  1 short
+    Hythe         3      0     3      0        2  1 short
+    Ashford       1      3     1      2        0  covered
+    Lydd          0      2     0      2        0  covered
+
+    Proposed loans:
+      Ashford lends 2 crews to Deal
+      Lydd lends 2 crews to Hythe
+
+    """
+  expect_summary(
+    "{depot_columns}\nRye,0,720\nDeal,0,720\nHythe,0,720\nAshford,3,720\nLydd,2,720\n",
+    duties,
+    summary,
+  )
+}
+
 test "a short depot borrows from its partner, though another has more to spare" with scenarios {
   duties = mondays("Ashford", "A1")
     + mondays("Brighton", "B1")
@@ -99,6 +125,26 @@ test "a partner's loan comes before that of a depot that's shorter" with scenari
     """
   expect_summary(
     "{partners_header}Lewes,0,720,\nAshford,5,720,\nRye,1,720,Ashford\n",
+    duties,
+    summary,
+  )
+}
+
+test "a partner doesn't lend on the crews that it borrowed" with scenarios {
+  duties = mondays("Rye", "R1 R2") + mondays("Deal", "D1") + mondays("Ashford", "A1")
+  summary = """
+    Depot    Duties  Crews  Rows  Lends  Borrows  Result
+    Rye           2      1     2      0        1  covered
+    Deal          1      0     1      0        1  covered
+    Ashford       1      6     1      2        0  3 spare
+
+    Proposed loans:
+      Ashford lends 1 crew to Rye (partner)
+      Ashford lends 1 crew to Deal
+
+    """
+  expect_summary(
+    "{partners_header}Rye,1,720,Ashford\nDeal,0,720,Rye\nAshford,6,720,\n",
     duties,
     summary,
   )

@@ -3,6 +3,32 @@ import server/scenarios { CommandResult, run_command, write_file }
 import ../main { every_day, expect_summary, plan_command, turn, weekdays, with_tool, write_duties }
 import ../samples { depot_columns }
 
+test "the minimum rest is kept across the wrap, even if it's a whole week" with scenarios {
+  duties = turn("R1", "Rye", "mon", 300, 780)
+    + turn("R2", "Rye", "sun", 900, 1380)
+    + turn("D1", "Deal", "mon", 300, 780)
+    + turn("D2", "Deal", "sun", 900, 1380)
+    + turn("L1", "Lydd", "wed")
+  summary = """
+    Depot  Duties  Crews  Rows  Lends  Borrows  Result
+    Rye         2      2     1      0        0  1 spare
+    Deal        2      2     2      0        0  covered
+    Lydd        1      2     2      0        0  covered
+
+    """
+  expect_summary("{depot_columns}\nRye,2,360\nDeal,2,361\nLydd,2,10080\n", duties, summary)
+}
+
+test "a depot has a single link, though two would take a row fewer" with scenarios {
+  duties = turn("Early", "Rye", every_day, 300, 1020) + turn("Late", "Rye", every_day, 660, 1380)
+  summary = """
+    Depot  Duties  Crews  Rows  Lends  Borrows  Result
+    Rye        14      2     3      0        0  1 short
+
+    """
+  expect_summary("{depot_columns}\nRye,2,720\n", duties, summary)
+}
+
 test "a rest of 0 or 60 is kept to the minute" with scenarios {
   duties = turn("R1", "Rye", "mon", 1320, 1800)
     + turn("R2", "Rye", "tue", 420, 900)

@@ -61,6 +61,8 @@ test "a roster that can't be saved is reported" with scenarios {
   with_tool(() => {
     result = run_command(plan_command.replace("roster.csv", "nowhere/roster.csv"))
     expect result.exit_code == 3 and result.stderr.starts_with("roster: couldn't save the roster")
+    expect result.stdout == "" and read_file("nowhere/roster.csv") is none
+    expect read_file("roster.csv") == "last week's"
   })
 }
 
