@@ -4,6 +4,10 @@ import ./depots { Depot }
 import ./links { Link, Slot, is_valid }
 import ./protocol
 
+// How a builder's run ended. The runner keeps both limits itself, so a builder that passes one is
+// `late` or `too_long`, whatever its exit status turns out to be.
+pub type Ending = exited(exec.RunResult, output: List<u8>) | late | too_long
+
 // A failed depot holds nothing that its builder printed, so none of that can be merged.
 pub type Outcome = built(Link) | failed(Depot, Reason)
 
@@ -27,8 +31,16 @@ pub fn Outcome.depot(self) -> read Depot {
 
 // A depot has a link exactly when its builder ran to its end, exited with 0 and printed a valid
 // one, and the link is the one that was printed.
-pub spec fn is_fair(outcome: Outcome, run: exec.RunResult, output: [u8]) -> Bool {
-  ended_well = run.status is :exited(0) and run.complete
+pub spec fn is_fair(outcome: Outcome, ending: Ending) -> Bool {
+  match ending {
+    :exited(exit, output) => is_fair_to_answer(outcome, exit, output)
+    :late => outcome is :failed(_, :timed_out)
+    :too_long => outcome is :failed(_, :too_much_output)
+  }
+}
+
+spec fn is_fair_to_answer(outcome: Outcome, exit: exec.RunResult, output: [u8]) -> Bool {
+  ended_well = exit.status is :exited(0) and exit.complete
   match outcome {
     :built(link) => ended_well and protocol.is_answer(output, link.slots)
     :failed(depot, _) => not ended_well or every slots: List<Slot> {
@@ -37,26 +49,31 @@ pub spec fn is_fair(outcome: Outcome, run: exec.RunResult, output: [u8]) -> Bool
   }
 }
 
-pub fn judge(depot: Depot, run: exec.RunResult, output: [u8]) -> Outcome {
+pub fn judge(depot: Depot, ending: Ending) -> Outcome {
   claim result.depot() == depot
-  claim is_fair(result, run, output)
+  claim is_fair(result, ending)
 
-  if ending_problem(run) is some(reason) { return :failed(depot, reason) }
-  slots = protocol.decode_answer(output) catch e { return :failed(depot, :unreadable("{e}")) }
-  link = Link.checked(depot, slots) catch fault { return :failed(depot, :invalid(fault)) }
-  :built(link)
+  match ending {
+    :late => :failed(depot, :timed_out)
+    :too_long => :failed(depot, :too_much_output)
+    :exited(exit, output) => {
+      if exit_problem(exit) is some(reason) { return :failed(depot, reason) }
+      slots = protocol.decode_answer(output) catch e { return :failed(depot, :unreadable("{e}")) }
+      link = Link.checked(depot, slots) catch fault { return :failed(depot, :invalid(fault)) }
+      :built(link)
+    }
+  }
 }
 
-fn ending_problem(run: exec.RunResult) -> Reason? {
-  match run.status {
-    :exited(0) => if run.complete { none } else { :left_processes }
+fn exit_problem(exit: exec.RunResult) -> Reason? {
+  match exit.status {
+    :exited(0) => if exit.complete { none } else { :left_processes }
     :exited(code) => :exit_code(code)
     :killed(signal) => :signal(signal)
-    :timed_out => :timed_out
-    :too_large => :too_much_output
-    :canceled | :needs_terminal => :stopped
     :not_runnable => :not_started("it isn't a program")
     :failed(cause) => :not_started("{cause}")
+    // The library stopped it. It's given no limits, so the last two don't arise.
+    :canceled | :needs_terminal | :timed_out | :too_large => :stopped
   }
 }
 

@@ -9,7 +9,7 @@ import system
 import tasks
 import unix { Process }
 import ./depots { Depot }
-import ./outcomes { Outcome }
+import ./outcomes { Ending, Outcome }
 import ./protocol
 
 // Starting or killing a builder holds up every task for a moment, so those take turns, and the
@@ -28,8 +28,6 @@ const builder_overhead = 10ms
 // Each builder has a task and a Children of its own, so one key does for all.
 const key = 0
 
-type Run = ended(exec.RunResult, output: List<u8>) | late | too_long
-
 // All that the builder has printed so far, in order.
 spec fn printed() -> [u8] {
   Children<Int>.next.calls.flat_map(call => {
@@ -37,25 +35,17 @@ spec fn printed() -> [u8] {
   })
 }
 
-// Whether a run that ended has its builder's own ending and all of its output, and one that didn't
-// was cut short for a reason.
-spec fn is_record_of(run: Run, depot: Depot, deadline: MonotonicTime) -> Bool {
-  match run {
-    :ended(ending, output) => output == printed()
+// Whether a builder that exited has its own exit status and all of its output, and any other was
+// cut short for a reason.
+spec fn is_record_of(ending: Ending, depot: Depot, deadline: MonotonicTime) -> Bool {
+  match ending {
+    :exited(exit, output) => output == printed()
       and output.size <= protocol.max_answer_bytes(depot)
       and any Children<Int>.next(_) returned event {
-        event is some(:exited(_, reported)) and reported == ending
+        event is some(:exited(_, reported)) and reported == exit
       }
     :late => any Clock.monotonic() returned now { now >= deadline }
     :too_long => printed().size > protocol.max_answer_bytes(depot)
-  }
-}
-
-spec fn follows_from(outcome: Outcome, run: Run) -> Bool {
-  match run {
-    :ended(ending, output) => outcomes.is_fair(outcome, ending, output)
-    :late => outcome is :failed(_, :timed_out)
-    :too_long => outcome is :failed(_, :too_much_output)
   }
 }
 
@@ -65,8 +55,8 @@ pub fn build_links(all_depots: [Depot], builder: Command, time_limit: Duration) 
   claim every position, depot in all_depots { result[position].depot() == depot }
   claim before run_builder(_, _, _, limit) { limit == time_limit }
   claim every position, outcome in result {
-    any run_builder(depot, _, _, _) returned run {
-      depot == all_depots[position] and follows_from(outcome, run)
+    any run_builder(depot, _, _, _) returned ending {
+      depot == all_depots[position] and outcomes.is_fair(outcome, ending)
     }
   }
 
@@ -83,15 +73,17 @@ pub fn build_links(all_depots: [Depot], builder: Command, time_limit: Duration) 
   }
 
   with Starts = Semaphore.new(starts_at_once), Kills = Semaphore.new(1) {
-    runs = tasks.map(all_depots, depot => run_builder(depot, builder, options, time_limit))
-    prove every position, run in runs {
+    endings = tasks.map(all_depots, depot => run_builder(depot, builder, options, time_limit))
+    prove every position, ending in endings {
       any run_builder(depot, _, _, _) returned own {
-        depot == all_depots[position] and identical(own, run)
+        depot == all_depots[position] and identical(own, ending)
       }
     }
 
     // No other task runs while an answer is checked, so that's left until last.
-    List.filled_by(all_depots.size, position => judge(all_depots[position], runs[position]))
+    List.filled_by(all_depots.size, position => {
+      outcomes.judge(all_depots[position], endings[position])
+    })
   }
 }
 
@@ -109,13 +101,18 @@ fn search_time(builder_count: Size, time_limit: Duration) -> Duration {
   max(time_limit - kept_back, 0s)
 }
 
-fn run_builder(depot: Depot, builder: Command, options: exec.Start, time_limit: Duration) -> Run {
+fn run_builder(
+  depot: Depot,
+  builder: Command,
+  options: exec.Start,
+  time_limit: Duration,
+) -> Ending {
   claim before Children<Int>.send(_, _, request) { request == protocol.encode_request(depot).bytes }
   claim before gather(_, _, deadline) {
     any Clock.monotonic() returned now { deadline == now + time_limit }
   }
 
-  claim any gather(_, given, _) returned run { given == depot and run == result }
+  claim any gather(_, given, _) returned ending { given == depot and ending == result }
 
   // The clock is read first, since a builder may have run for a while by the time `start` returns.
   (began, started) = with_permit(
@@ -140,12 +137,12 @@ fn run_builder(depot: Depot, builder: Command, options: exec.Start, time_limit: 
   _ = child.send(key, protocol.encode_request(depot))
   child.close(key)
 
-  run = gather(edit child, depot, began + time_limit)
-  if run is not :ended(_, _) { kill(edit child) }
-  run
+  ending = gather(edit child, depot, began + time_limit)
+  if ending is not :exited(_, _) { kill(edit child) }
+  ending
 }
 
-fn gather(edit child: Children<Int>, depot: Depot, deadline: MonotonicTime) -> Run {
+fn gather(edit child: Children<Int>, depot: Depot, deadline: MonotonicTime) -> Ending {
   claim is_record_of(result, depot, deadline)
   claim before Children<Int>.next(_) { last Clock.monotonic returned now and now < deadline }
 
@@ -164,7 +161,7 @@ fn gather(edit child: Children<Int>, depot: Depot, deadline: MonotonicTime) -> R
           if output.size + bytes.size > protocol.max_answer_bytes(depot) { return :too_long }
           output.append(bytes)
         }
-        :exited(_, ending) => return :ended(ending, output)
+        :exited(_, exit) => return :exited(exit, output)
         :error(_, _) | :writable(_) => {}
       }
     }
@@ -181,14 +178,4 @@ fn kill(edit child: Children<Int>) {
   }
 
   child.stop_all()
-}
-
-fn judge(depot: Depot, run: Run) -> Outcome {
-  claim result.depot() == depot and follows_from(result, run)
-
-  match run {
-    :ended(ending, output) => outcomes.judge(depot, ending, output)
-    :late => :failed(depot, :timed_out)
-    :too_long => :failed(depot, :too_much_output)
-  }
 }
