@@ -39,9 +39,9 @@ table Exit       | code: u8 {
 
 data Failure { exit: Exit, message: Text }
 
-// The roster isn't saved until the builders have been run to their end, it shows just their links,
-// and there's no other way to write it. Starting a child counts as using files, since its streams
-// could be files.
+// The roster isn't saved until `build_links` has seen every builder exit, it shows just their
+// links, and there's no other way to write it. Starting a child counts as using files, since its
+// streams could be files.
 claim before io.save(_, contents, _) {
   any runner.build_links(_, _, _) returned all_outcomes {
     sheet.shows_links(contents, all_outcomes)

@@ -32,11 +32,20 @@ spec fn is_record_of(ending: Ending, depot: Depot, deadline: MonotonicTime) -> B
   }
 }
 
+spec fn has_exited() -> Bool {
+  any Children<Int>.next(_) returned event { event is some(:exited(_, _)) }
+}
+
 // Returns once every builder has exited, with an outcome for each depot, in order.
 pub fn build_links(all_depots: [Depot], builder: Command, time_limit: Duration) -> List<Outcome> {
   claim result.size == all_depots.size
   claim every position, depot in all_depots { result[position].depot() == depot }
   claim before run_builder(_, _, _, limit) { limit == time_limit }
+
+  // Every builder belongs to a call of `run_builder`, which sees it exit. There's one call for each
+  // depot, and it has returned.
+  claim never uses programs except [run_builder]
+  claim run_builder.calls.size == all_depots.size
   claim every position, outcome in result {
     any run_builder(depot, _, _, _) returned ending {
       depot == all_depots[position] and outcomes.is_fair(outcome, ending)
@@ -82,6 +91,9 @@ fn run_builder(
 
   claim any gather(_, given, _) returned ending { given == depot and ending == result }
 
+  // Just one builder is started, and it has exited by the time that this returns, even if killed.
+  claim exec.start.calls.size == 1 and has_exited()
+
   var child = Children<Int>.new(max_queued_bytes: system.no_limit)
   deadline = pacing.start_with_others(time_limit, () => start(edit child, builder, options))
   send_request(edit child, depot)
@@ -126,8 +138,17 @@ fn gather(edit child: Children<Int>, depot: Depot, deadline: MonotonicTime) -> E
   }
 }
 
-// Returns once the builder is gone, with whatever it started.
+// Kills the builder with whatever it started. `stop_all` would wait for that too, but it drops the
+// event that shows that the builder has exited.
 fn kill(edit child: Children<Int>) {
+  claim has_exited()
+
   pacing.kill_in_turn(() => child.stop(key))
-  child.stop_all()
+  loop {
+    match child.next() {
+      some(:exited(_, _)) => return
+      some(_) => {}
+      none => child.wait()
+    }
+  }
 }
