@@ -1,33 +1,8 @@
-// Reads the planners' two CSV files.
-import csv
-import system
+// Makes depots and their duties from the rows of the planners' two files.
 import unicode
-import ./depots { Day, Depot, Duty, MaxDuties, MaxMinutes, MaxRun, Name, Rest, SignOff, SignOn }
-
-// Nobody asks for so short a rest, so whoever wrote it meant hours.
-type GivenRest = Rest
-  where it == 0 or it >= 60, "can't be 1 to 59 (times are in minutes, so 12 hours is 720)"
-
-data DepotRow {
-  depot: Name,
-  crews: Size,
-  min_rest: GivenRest,
-  max_duties: MaxDuties?,
-  max_minutes: MaxMinutes?,
-  max_run: MaxRun?,
-  borrows_from: Name?,
-}
-
-data DutyRow { duty: Name, depot: Name, day: Day, sign_on: SignOn, sign_off: SignOff }
-
-DepotRow is csv.Csv
-DutyRow is csv.Csv
-
-const time_columns: [Str] = ["min_rest", "max_minutes", "sign_on", "sign_off"]
-const limit_columns: [Str] = ["max_duties", "max_minutes", "max_run"]
-const optional_columns: [Str] = ["max_duties", "max_minutes", "max_run", "borrows_from"]
-
-pub data InvalidInput { message: Text }
+import ./columns { DepotRow, DutyRow }
+import ./csv_file { invalid, parse_rows }
+import ./depots { Day, Depot, Duty }
 
 spec fn is_same_name(a: Str, b: Str) -> Bool { unicode.name_key(a) == unicode.name_key(b) }
 
@@ -254,165 +229,4 @@ pub fn add_duties(edit all_depots: [Depot], text: Str) {
     all_depots[position].check_length(duty) catch e { fail invalid(line, "{e}") }
     all_depots[position].duties.push(duty)
   }
-}
-
-// A line of a file, without its ending. They're numbered from 1.
-data Line { number: Size, text: Str }
-
-spec fn is_line_of(text: Str, line: Line) -> Bool {
-  1 <= line.number <= text.lines().size
-    and line.text == text.lines()[line.number - 1]
-    and not line.text.is_empty()
-}
-
-const leniency = csv.Leniency { trim_around_quotes: true }
-
-// Returns each row with its line number. The header is checked even if no rows follow it, or an
-// empty duties file would make every crew look spare.
-fn parse_rows<Row: csv.Csv + Owned>(text: Str) -> List<(Size, Row)> {
-  // There's a row for each line of the file as it was given, but for the header and blank lines.
-  claim if succeeds {
-    result.size == text.lines().count(line => not line.is_empty()) - 1
-  }
-
-  // Each row was read from a line of its own, unchanged, and they're in the file's order.
-  claim if succeeds {
-    every at, (number, row) in result {
-      (at == 0 or result[at - 1].0 < number) and any parse_row<Row>(_, line) returned read_row {
-        line.number == number and is_line_of(text, line) and identical(read_row, row)
-      }
-    }
-  }
-
-  // None of those lines is the header.
-  claim if succeeds {
-    any header: Line {
-      is_line_of(text, header) and every (number, _) in result { header.number < number }
-    }
-  }
-
-  columns = csv.column_names<Row>()
-  lines = filled_lines(text)
-  header = lines.first() else fail no_column(columns[0])
-  var reader = reader_for(header, columns), rows = List<(Size, Row)>()
-  for at, line in lines[1..] {
-    invariant rows.size == at
-    invariant every done, (number, row) in rows {
-      number == lines[done + 1].number and any parse_row<Row>(_, given) returned read_row {
-        given == lines[done + 1] and identical(read_row, row)
-      }
-    }
-
-    rows.push((line.number, parse_row<Row>(edit reader, line)))
-  }
-
-  rows
-}
-
-// The lines that aren't blank.
-fn filled_lines(text: Str) -> List<Line> {
-  claim result.size == text.lines().count(line => not line.is_empty())
-  claim every at, line in result {
-    is_line_of(text, line) and (at == 0 or result[at - 1].number < line.number)
-  }
-
-  var lines = List<Line>()
-  for at, content in text.lines() {
-    if not content.is_empty() { lines.push(Line { number: at + 1, text: content }) }
-  }
-
-  lines
-}
-
-// Returns a reader for the lines that follow this header.
-fn reader_for(header: Line, columns: [Text]) -> csv.LineReader {
-  refuse_lone_cr(header)
-  repaired = csv.repair(header.text, ',', leniency)
-  var headings = csv.reader_with_blank_lines(repaired, ',')
-  _ = headings.next() catch e { fail malformed(header, e.kind) }
-  if columns.any(column => limit_columns.has(column)) { check_limit_headings(header, headings.row) }
-
-  // The reader refuses any repeated name, so the columns that aren't needed get a number for one.
-  names = List.filled_by(headings.row.size, column => {
-    name = headings.row[column].trim().lower_ascii()
-    if columns.has(name) { name } else { "{column}" }
-  })
-
-  var reader = csv.named_line_reader_with(csv.Options { leniency, max_row_bytes: system.no_limit })
-  if reader.add_line(names.join(",")) is :invalid(kind) { fail malformed(header, kind) }
-  for column in columns {
-    if not names.has(column) and not optional_columns.has(column) { fail no_column(column) }
-  }
-
-  reader
-}
-
-// A limit's column is optional, so a misspelled one would be ignored like any other column. So
-// would one with a no-break space in front.
-fn check_limit_headings(header: Line, headings: [Text]) {
-  var seen = Set<Text>()
-  for heading in headings {
-    name = heading.trim().lower_ascii()
-    if not unicode.trim(name).starts_with("max") { continue }
-    if not limit_columns.has(name) {
-      fail invalid(
-        header.number,
-        "column {heading.trim()} isn't max_duties, max_minutes or max_run",
-      )
-    }
-
-    if not seen.add(name) { fail invalid(header.number, "column {name} is given twice") }
-  }
-}
-
-fn parse_row<Row: csv.Csv + Owned>(edit reader: csv.LineReader, line: Line) -> Row {
-  refuse_lone_cr(line)
-  match reader.add_line(line.text) {
-    :row => {}
-    :need_input => fail malformed(line, :unclosed_quote)
-    :invalid(kind) => fail malformed(line, kind)
-  }
-
-  refuse_clock_times(reader, line)
-  reader.decode<Row>(csv.RecordOptions {
-    allow_missing: optional_columns,
-    trim_cells: true,
-  }) catch e {
-    // The reader's own count leaves out the blank lines.
-    fail InvalidInput { message: "{csv.RecordError { ..e, line: line.number }}" }
-  }
-}
-
-// 0800 would be read as 800 minutes, though whoever wrote it meant 08:00.
-fn refuse_clock_times(reader: csv.LineReader, line: Line) {
-  for column in time_columns {
-    if reader.get(column) is some(cell) and has_leading_zero(cell) {
-      problem = invalid(line.number, "{column}: can't start with 0")
-      fail InvalidInput { message: "{problem.message} (times are in minutes, so 08:00 is 480)" }
-    }
-  }
-}
-
-// This looks at just the digits, since a number may have spaces or a sign before them.
-fn has_leading_zero(cell: [u8]) -> Bool {
-  cell.first_where(byte => byte.is_digit()) is some('0') and cell.count(byte => byte.is_digit()) > 1
-}
-
-// The csv library allows a lone CR between quotes, but an editor may show it as a line break.
-fn refuse_lone_cr(line: Line) {
-  if line.text.has('\r') { fail malformed(line, :bare_cr) }
-}
-
-fn no_column(name: Str) -> InvalidInput {
-  InvalidInput { message: "there's no column named {name}" }
-}
-
-fn malformed(line: Line, kind: csv.ErrorKind) -> InvalidInput {
-  problem = csv.ParseError { line: line.number, kind }
-  hint = if kind is :unclosed_quote { " (a cell can't hold a line break)" } else { "" }
-  InvalidInput { message: "{problem}{hint}" }
-}
-
-fn invalid(line: Size, reason: Str) -> InvalidInput {
-  InvalidInput { message: "{reason}, on line {line}" }
 }

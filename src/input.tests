@@ -1,4 +1,6 @@
 import random
+import ./csv_file { InvalidInput }
+import ./depots { MaxDuties, MaxMinutes, MaxRun, SignOn }
 import ./samples { depot_columns, duty_columns }
 
 const two_depots = "{depot_columns}\nAshford,3,720\nDover,0,660\n"
