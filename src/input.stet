@@ -41,6 +41,43 @@ pub spec fn are_depots_of(text: Str, all_depots: [Depot]) -> Bool {
     }
 }
 
+// Each name's key, with the position of the first depot that has it.
+fn positions_by_name(all_depots: [Depot]) -> Map<Text, Size> {
+  claim every key, position in result {
+    position < all_depots.size and unicode.name_key(all_depots[position].name) == key
+  }
+
+  claim every at, depot in all_depots {
+    result.get(unicode.name_key(depot.name)) is some(first) and first <= at
+  }
+
+  var positions = Map<Text, Size>()
+  for at, depot in all_depots {
+    invariant every key, position in positions {
+      position < at and unicode.name_key(all_depots[position].name) == key
+    }
+
+    invariant every done in 0..at {
+      positions.get(unicode.name_key(all_depots[done].name)) is some(first) and first <= done
+    }
+
+    _ = positions.get_or_insert(unicode.name_key(depot.name), at)
+  }
+
+  positions
+}
+
+fn depot_from(row: DepotRow) -> Depot {
+  Depot {
+    name: row.depot,
+    crews: row.crews,
+    min_rest: row.min_rest,
+    max_duties: row.max_duties,
+    max_minutes: row.max_minutes,
+    max_run: row.max_run,
+  }
+}
+
 // Returns the depots in the file's order, with no duties yet.
 pub fn parse_depots(text: Str) -> List<Depot> {
   claim if succeeds { are_depots_of(text, result) and have_own_names(result) }
@@ -58,35 +95,17 @@ pub fn parse_depots(text: Str) -> List<Depot> {
       }
   }
 
-  var found = List<Depot>(), positions = Map<Text, Size>()
   rows = parse_rows<DepotRow>(text)
+  var found = rows.map(((_, row)) => depot_from(row))
+  positions = positions_by_name(found)
   for at, (line, row) in rows {
-    invariant found.size == at and have_own_names(found)
-    invariant every done, depot in found {
-      is_depot_in(rows[done].1, depot) and depot.partner is none
+    invariant every done in 0..at { positions.get(unicode.name_key(found[done].name)) == done }
+
+    if positions.get(unicode.name_key(row.depot)) != at {
+      fail invalid(line, "depot {row.depot} is listed twice")
     }
-
-    invariant every key, position in positions {
-      position < at and unicode.name_key(rows[position].1.depot) == key
-    }
-
-    invariant every done in 0..at { positions.get(unicode.name_key(rows[done].1.depot)) == done }
-
-    name = unicode.name_key(row.depot)
-    if positions.has(name) { fail invalid(line, "depot {row.depot} is listed twice") }
-
-    positions[name] = at
-    found.push(Depot {
-      name: row.depot,
-      crews: row.crews,
-      min_rest: row.min_rest,
-      max_duties: row.max_duties,
-      max_minutes: row.max_minutes,
-      max_run: row.max_run,
-    })
   }
 
-  // A partner may be listed later, so this waits until every depot is known.
   for at, (line, row) in rows {
     invariant found.size == rows.size and have_own_names(found)
 
@@ -188,18 +207,9 @@ pub fn add_duties(edit all_depots: [Depot], text: Str) {
     any at in 0..rows.size { not is_acceptable(rows, at, old all_depots) }
   }
 
-  var positions = Map<Text, Size>(), seen = Set<(Text, Day)>()
-  for position, depot in all_depots {
-    invariant every key, found in positions {
-      found < position and unicode.name_key(all_depots[found].name) == key
-    }
-
-    invariant every done in 0..position { positions.has(unicode.name_key(all_depots[done].name)) }
-
-    positions[unicode.name_key(depot.name)] = position
-  }
-
   rows = parse_rows<DutyRow>(text)
+  positions = positions_by_name(all_depots)
+  var seen = Set<(Text, Day)>()
   for at, (line, row) in rows {
     invariant every done in 0..at { is_acceptable(rows, done, old all_depots) }
     invariant every depot in all_depots { depot.duties == duties_at(depot.name, rows[..at]) }
