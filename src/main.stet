@@ -3,6 +3,7 @@ import cli
 import exec
 import io
 import system
+import ./builder
 import ./depots { Depot }
 import ./input
 import ./outcomes { Outcome }
@@ -86,13 +87,13 @@ fn plan(options: Plan) -> Exit {
   refuse_overwriting(options.depots, options.out)
   refuse_overwriting(options.duties, options.out)
 
-  builder: Command = if options.builder is some(program) {
+  command: Command = if options.builder is some(program) {
     "{program.setting()}"
   } else {
     "/proc/self/exe link"
   }
 
-  roster = Roster.merge(runner.build_links(all_depots, builder, options.time_limit))
+  roster = Roster.merge(runner.build_links(all_depots, command, options.time_limit))
 
   // This comes before the save, so that no depot goes missing unnamed if the summary is lost.
   failed = roster.failed_depots()
@@ -148,19 +149,24 @@ fn refuse_overwriting(source: cli.File, out: cli.File) {
   if is_same { fail bad_input("--out would overwrite {source.text()}") }
 }
 
+// The built-in builder.
 fn link() -> Exit {
+  // It prints the link that was built for the depot that it was sent, and nothing else.
   claim if succeeds {
-    any io.read_stdin(_) returned request {
-      any protocol.answer(given, _) returned answer {
-        given == request and io.printed() == answer.bytes + "\n"
-      }
+    any builder.build(depot, until) returned slots {
+      (any io.read_stdin(_) returned request { depot == protocol.decode_request(request) })
+        and protocol.read_search_until returned until
+        and any protocol.encode_answer(_) returned answer {
+          protocol.is_answer(answer, slots) and io.printed() == answer.bytes + "\n"
+        }
     }
   }
 
   search_until = protocol.read_search_until() catch e { fail bad_input("{e}") }
   request = io.read_stdin() catch e { fail bad_input("{e}") }
-  answer = protocol.answer(request, search_until) catch e { fail bad_input("{e}") }
-  print("{answer}\n")
+  depot = protocol.decode_request(request) catch e { fail bad_input("{e}") }
+  slots = builder.build(depot, search_until) catch e { fail bad_input("{e}") }
+  print("{protocol.encode_answer(slots)}\n")
   :done
 }
 

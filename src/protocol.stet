@@ -3,7 +3,6 @@
 import exec
 import json { Json }
 import settings
-import ./builder
 import ./depots { Depot, Duty, MaxDuties, MaxMinutes, MaxRun, Name, Rest, days_per_week }
 import ./links { Slot }
 
@@ -40,7 +39,7 @@ pub fn encode_request(depot: Depot) -> Text {
   json.encode(Request { name, crews, min_rest, max_duties, max_minutes, max_run, duties })
 }
 
-fn decode_request(request: [u8]) -> Depot {
+pub fn decode_request(request: [u8]) -> Depot {
   Request { name, crews, min_rest, max_duties, max_minutes, max_run, duties } =
     json.decode<Request>(request)
   Depot { name, crews, min_rest, max_duties, max_minutes, max_run, duties }
@@ -62,15 +61,9 @@ pub fn read_search_until() -> MonotonicTime {
   Clock.monotonic() + (micros - Clock.monotonic_micros()) * 1us
 }
 
-// The whole of the built-in builder's work.
-pub fn answer(request: [u8], search_until: MonotonicTime) -> Text {
-  claim if succeeds {
-    any builder.build(depot, until) returned slots {
-      depot == decode_request(request) and until == search_until and is_answer(result, slots)
-    }
-  }
+pub fn encode_answer(slots: [Slot]) -> Text {
+  claim is_answer(result, slots)
 
-  slots = builder.build(decode_request(request), search_until)
   rows = slots.chunks(days_per_week).map(row => Row(copy row))
   proof rows_join_up(rows, slots)
   json.encode(Answer { rows })

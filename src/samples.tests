@@ -9,8 +9,6 @@ import ./outcomes { Outcome }
 pub const depot_columns = "depot,crews,min_rest"
 pub const duty_columns = "duty,depot,day,sign_on,sign_off"
 
-pub const no_hurry = MonotonicTime.distant_future()
-
 pub fn duty(day: Day, sign_on: SignOn, sign_off: SignOff) -> Duty {
   Duty { name: "{day}-{sign_on}", day, sign_on, sign_off }
 }

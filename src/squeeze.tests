@@ -2,7 +2,9 @@ import clock { FakeClock }
 import ./builder
 import ./depots { Day }
 import ./links { Link }
-import ./samples { awkward_depot, broken_limits, depot, duty, no_hurry }
+import ./samples { awkward_depot, broken_limits, depot, duty }
+
+const no_hurry = MonotonicTime.distant_future()
 
 // A valid link for any limits: each duty has a row of its own, and two empty ones after it.
 fn spread_out(for_depot: Depot) -> List<Slot> {
