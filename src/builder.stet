@@ -10,6 +10,7 @@
 import graph
 import ./depots { Depot, Duty, Rest, days_per_week, minutes_per_day, minutes_per_week }
 import ./fewest
+import ./layout { lay_out }
 import ./limited
 import ./links { Slot, is_valid }
 
@@ -38,10 +39,11 @@ pub fn build(
   order = single_cycle(ready, sign_ons)
     else single_cycle(with_extra_crew(ready), sign_ons)
     else panic("with an extra crew, someone is always waiting, so every cycle can be joined")
-  slots = lay_out(depot, order)
   if depot.has_limits() {
-    return limited.build(depot, slots.filter_map(slot => slot), search_until)
+    return limited.build(depot, from_earliest(depot, order), search_until)
   }
+
+  slots = lay_out(depot, from_earliest(depot, order))
 
   // One row too many would pass for a valid link, and quietly change the loans.
   if slots.size > fewest.rows(depot) * days_per_week { panic("the link has the fewest rows") }
@@ -121,22 +123,9 @@ fn single_cycle(ready: [Event], sign_ons: [Event]) -> List<Size>? {
   if order.size == sign_ons.size { order.reversed() } else { none }
 }
 
-// Puts each duty in the first row that its crew is ready for. Starting with the week's earliest
-// duty means that no other one falls beyond the last row.
-fn lay_out(depot: Depot, order: [Size]) -> List<Slot> {
-  start = order.find_min_by(position => sign_on_minute(depot.duties[position]))
+// Starting with the week's earliest duty means that no other one falls beyond the last row.
+fn from_earliest(depot: Depot, cycle: [Size]) -> List<Size> {
+  start = cycle.find_min_by(position => sign_on_minute(depot.duties[position]))
     else panic("the depot has duties")
-  var slots = List<Slot>(), row = 0
-  for step in 0..order.size {
-    position = order[(start + step) % order.size]
-    duty = depot.duties[position]
-    slots.grow_to(row * days_per_week + Int(duty.day), none)
-    slots.push(position)
-
-    next = depot.duties[order[(start + step + 1) % order.size]]
-    row += (ready_minute(duty, depot.min_rest) - sign_on_minute(next)).ceil_div(minutes_per_week)
-  }
-
-  slots.grow_to(row * days_per_week, none)
-  slots
+  cycle[start..] + cycle[..start]
 }

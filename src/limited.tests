@@ -2,7 +2,7 @@ import random
 import ./builder
 import ./depots { Day }
 import ./links { Link }
-import ./samples { awkward_depot, depot, duty, rows_built, rows_of }
+import ./samples { awkward_depot, depot, duty, rows_built }
 
 // The model: tries each duty from `next` on in every row that's free on its day. The rows form a
 // cycle, so the first duty only needs trying in the first.
@@ -22,26 +22,9 @@ fn can_fill(for_depot: Depot, edit slots: [Slot], next: Size = 0) -> Bool {
   false
 }
 
-test "a duty that would overfill its row waits a week" {
-  week = depot(720, Day.all.map(day => duty(day, 480, 960)))
-  expected: List<Slot> = [0, 1, 2, 3, 4, none, none, none, none, none, none, none, 5, 6]
-  expect lay_out(Depot { ..week, max_duties: 5 }, [0, 1, 2, 3, 4, 5, 6]) == expected
-  expect lay_out(Depot { ..week, max_minutes: 2400 }, [0, 1, 2, 3, 4, 5, 6]) == expected
-}
-
 test "a full week needs an empty row for its clear day" {
   week = depot(720, Day.all.map(day => duty(day, 480, 960)))
   expect rows_built(Depot { ..week, max_run: 99 }) == 2
-}
-
-test "any order of the duties is laid out as a valid link" (seed: u32) {
-  var rng = random.new(seed)
-  for duty_count in [1, 2, 3, 5, 8, 13, 60] {
-    awkward = awkward_depot(edit rng, duty_count)
-    var order = List<Size>.filled_by(duty_count, position => position)
-    rng.shuffle(edit order)
-    expect rows_of(awkward, lay_out(awkward, order)) >= 1
-  }
 }
 
 test "limits that can't be reached add no rows" (seed: u32) {
