@@ -1,8 +1,8 @@
 import random
-import ./depots { Day, TooLong }
+import ./depots { Day, Duty, TooLong, minutes_per_day }
 import ./fewest
 import ./links { Link }
-import ./samples { depot, duty, has_too_long_a_duty, rows_built }
+import ./samples { awkward_depot, depot, duty, has_too_long_a_duty, rows_built }
 
 // The model: tries every order of the duties, and works each one as soon as the rules allow.
 fn fewest_rows(duties: [Duty], min_rest: Int, order: [Size] = [0]) -> Int {
@@ -133,4 +133,10 @@ test "a busy depot gets a valid link" (seed: u32) {
   var rng = random.new(seed)
   busy = random_depot(edit rng, 300)
   expect Link.checked(busy, build(busy)) succeeds
+}
+
+test "limits that can't be reached add no rows" (seed: u32) {
+  var rng = random.new(seed)
+  free = Depot { ..awkward_depot(edit rng, 30), max_duties: none, max_minutes: none, max_run: none }
+  expect rows_built(Depot { ..free, max_duties: 7 }) == rows_built(free)
 }

@@ -1,7 +1,7 @@
 // Lays a roster out as a summary for the terminal.
 import unicode
+import ./builder
 import ./fewest
-import ./limited
 import ./links { Link }
 import ./loans { Loan, borrowed, lent }
 import ./outcomes { Outcome }
@@ -165,7 +165,7 @@ fn floor_list(roster: Roster) -> Text {
   for outcome in roster.outcomes {
     :built(link) = outcome else continue
     depot = link.depot
-    if not depot.has_limits() or depot.duties.size <= limited.max_exact_duties { continue }
+    if not depot.has_limits() or depot.duties.size <= builder.max_exact_duties { continue }
 
     (rows, floor) = (link.row_count(), fewest.floor(depot))
     if rows > floor {

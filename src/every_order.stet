@@ -1,31 +1,22 @@
-// Builds the link of a depot that has limits.
+// Finds the order of a few duties that takes the fewest rows under their depot's limits.
 //
 // `lay_out` waits only when it has to. Waiting sooner or for longer never saves a row, so long as
 // the order begins just after a wait, or with a row if there's no wait. So trying every order finds
 // the fewest rows.
 import ./depots { Depot, days_per_week }
-import ./layout { Progress, lay_out }
-import ./links { Slot }
-import ./squeeze
-
-// Up to this many duties, every order is tried.
-pub const max_exact_duties = 8
+import ./layout { Progress }
 
 data Best { order: List<Size>, rows: Int }
 
-// `order` has each duty's position once. Trying every order of a few is quick, so that's never cut
-// short.
-pub fn build(depot: Depot, order: [Size], search_until: MonotonicTime) -> List<Slot> {
-  slots = lay_out(depot, order)
-  if order.size > max_exact_duties { return squeeze.toward_floor(depot, slots, search_until) }
-
-  var best = Best { order, rows: slots.size / days_per_week }
+// Returns `order` itself, which takes this many rows, unless another takes fewer.
+pub fn improve(depot: Depot, order: [Size], rows: Int) -> List<Size> {
+  var best = Best { order, rows }
   for first in order {
     var begun: List<Size> = [first]
     try_every_ending(depot, edit begun, Progress.new(depot, first), edit best)
   }
 
-  lay_out(depot, best.order)
+  best.order
 }
 
 fn try_every_ending(depot: Depot, edit begun: List<Size>, progress: Progress, edit best: Best) {

@@ -1,7 +1,7 @@
 import random
 import ./builder
 import ./depots { Day }
-import ./links { Link }
+import ./links { Link, Slot }
 import ./samples { awkward_depot, depot, duty, rows_built }
 
 // The model: tries each duty from `next` on in every row that's free on its day. The rows form a
@@ -25,12 +25,6 @@ fn can_fill(for_depot: Depot, edit slots: [Slot], next: Size = 0) -> Bool {
 test "a full week needs an empty row for its clear day" {
   week = depot(720, Day.all.map(day => duty(day, 480, 960)))
   expect rows_built(Depot { ..week, max_run: 99 }) == 2
-}
-
-test "limits that can't be reached add no rows" (seed: u32) {
-  var rng = random.new(seed)
-  free = Depot { ..awkward_depot(edit rng, 30), max_duties: none, max_minutes: none, max_run: none }
-  expect rows_built(Depot { ..free, max_duties: 7 }) == rows_built(free)
 }
 
 // An empty row can be added to any valid link, so it's enough to try one row fewer.
