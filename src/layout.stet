@@ -44,7 +44,7 @@ pub fn Progress.new(depot: Depot, first: Size) -> Progress {
   }
 }
 
-pub fn Progress.then(self, depot: Depot, next: Size) -> Progress {
+pub inline fn Progress.then(self, depot: Depot, next: Size) -> Progress {
   day = @first_day_for(depot, depot.duties[next])
   soonest = @working(depot, next, day)
   is_too_much = exceeds(soonest.row_duties, depot.max_duties)

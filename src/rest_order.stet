@@ -40,7 +40,7 @@ fn week_of_events(depot: Depot) -> List<Event> {
     events.push(Event { minute: sign_on_minute(duty), is_sign_on: true, duty: position })
   }
 
-  events.sort_by(event => (event.minute, event.is_sign_on))
+  events.sort_by_int(event => 2 * event.minute + Int(event.is_sign_on))
   events
 }
 

@@ -45,7 +45,9 @@ pub fn toward_floor(
   until: MonotonicTime,
   effort: Size = effort_per_duty,
 ) -> List<Slot> {
-  require depot.duties.size > days_per_week  // So there are always two rows to swap between.
+  // With more duties than a row can hold, there are always two rows to swap between. Callers have
+  // to prove that, so `builder.max_exact_duties` can't be set too low.
+  proved require depot.duties.size > days_per_week
 
   var best = copy slots, fewest_to_try = fewest.floor(depot)
   var effort_left = min(depot.duties.size * effort, max_effort)
@@ -171,21 +173,31 @@ fn Search.row_cost(self, row: Int) -> Int {
 }
 
 // The cost of the rest between the last duty before this day and the next one.
-fn Search.rest_cost(self, at: Int) -> Int {
-  for back in 1..@rest_reach {
-    earlier = @cell(at - back)
-    if earlier.slot is none { continue }
-    for days_apart in back..@rest_reach {
-      later = @cell(at - back + days_apart)
-      if later.slot is none { continue }
-      missing = @depot.min_rest - (days_apart * minutes_per_day + later.sign_on - earlier.sign_off)
-      return if missing > 0 { short_rest_cost + missing / 4 } else { 0 }
-    }
+inline fn Search.rest_cost(self, at: Int) -> Int {
+  (back, earlier) = @duty_before(at, @rest_reach) else return 0
+  (ahead, later) = @duty_from(at, @rest_reach - back) else return 0
+  missing = @depot.min_rest - ((back + ahead) * minutes_per_day + later.sign_on - earlier.sign_off)
+  if missing > 0 { short_rest_cost + missing / 4 } else { 0 }
+}
 
-    break
+// The nearest duty before this day, with how many days back it is, if that's less than `reach`.
+inline fn Search.duty_before(self, at: Int, reach: Int) -> (Int, read Cell)? {
+  for back in 1..reach {
+    cell = @cell(at - back)
+    if cell.slot is not none { return (back, cell) }
   }
 
-  0
+  none
+}
+
+// The same for this day and those after it.
+inline fn Search.duty_from(self, at: Int, reach: Int) -> (Int, read Cell)? {
+  for ahead in 0..reach {
+    cell = @cell(at + ahead)
+    if cell.slot is not none { return (ahead, cell) }
+  }
+
+  none
 }
 
 // The cost of the runs that the days in from..to could change.
