@@ -1,25 +1,26 @@
 #!/bin/sh
 # The time limit holds when hundreds of builders keep the processor busy.
-set -eu
+. "$(dirname "$0")/common.sh"
+lock_machine --exclusive
 
-# Scripts run side by side, and hundreds of builders from another would take these ones' time.
-exec 9< "$PROGRAM"
-flock 9
+# depots NAMES...: gives them no duties.
+depots() {
+  start_files
+  printf '%s,1,720\n' "$@" >> depots.csv
+}
 
-echo duty,depot,day,sign_on,sign_off > duties.csv
+busy() { seq -f 'Busy%g' "$1"; }
 
-# plan: gives ./builder five seconds, which isn't enough for some depots.
-plan() {
+# Gives ./builder five seconds, which isn't enough for the busy depots.
+expect_busy_to_time_out() {
   began=$(date +%s)
-  code=0
-  "$PROGRAM" plan --depots depots.csv --duties duties.csv --out roster.csv \
-    --builder ./builder --time-limit 5s > summary 2> err || code=$?
+  plan 1 --builder ./builder --time-limit 5s
   took=$(($(date +%s) - began))
   late=$(grep -c 'Busy.*: its builder ran past the time limit' summary || true)
-  echo "exit code $code after $took seconds, with $late builders past the limit"
+  echo "it took $took seconds, with $late builders past the limit"
 
   # This leaves room for a small or slow machine.
-  test "$code" = 1 -a "$took" -le 20 -a "$late" = "$(grep -c Busy depots.csv)"
+  test "$took" -le 20 -a "$late" = "$(grep -c Busy depots.csv)"
 }
 
 cat > builder <<'EOF'
@@ -30,12 +31,12 @@ echo '{"rows":[]}'
 EOF
 chmod +x builder
 
-(echo depot,crews,min_rest; seq -f 'Busy%g,1,720' 500) > depots.csv
-plan
+depots $(busy 500)
+expect_busy_to_time_out
 test ! -e roster.csv
 
-(echo depot,crews,min_rest; echo First,1,720; seq -f 'Busy%g,1,720' 498; echo Last,1,720) > depots.csv
-plan
+depots First $(busy 498) Last
+expect_busy_to_time_out
 test "$(grep -c '1 spare$' summary)" = 2
 
 # These are busy from their first moment, which makes starting them slow, and only a little late.
@@ -46,5 +47,5 @@ while ((${EPOCHREALTIME//[!0-9]/} < due)); do :; done
 echo '{"rows":[]}'
 EOF
 
-(echo depot,crews,min_rest; seq -f 'Busy%g,1,720' 500) > depots.csv
-plan
+depots $(busy 500)
+expect_busy_to_time_out

@@ -1,26 +1,22 @@
 #!/bin/sh
 # Plans far more than any operator has: 200 depots and 200,000 duties, half of them at one depot.
 # The roster is then checked against the two input files alone.
-set -eu
+. "$(dirname "$0")/common.sh"
+lock_machine --shared
 
-# The scripts that time their builders don't run beside this one.
-exec 9< "$PROGRAM"
-flock --shared 9
-
+start_files
 awk 'BEGIN {
   srand(1)
   split("mon tue wed thu fri sat sun", days)
-  print "depot,crews,min_rest" > "depots.csv"
-  for (n = 0; n < 200; n++) print "P" n "," 70 + n % 50 "," 600 + 60 * (n % 20) > "depots.csv"
-  print "duty,depot,day,sign_on,sign_off" > "duties.csv"
+  for (n = 0; n < 200; n++) print "P" n "," 70 + n % 50 "," 600 + 60 * (n % 20) >> "depots.csv"
   for (n = 0; n < 200000; n++) {
     on = int(rand() * 1440)
     depot = n % 2 ? 0 : int(rand() * 200)
-    print "D" n ",P" depot "," days[1 + int(rand() * 7)] "," on "," on + 240 + int(rand() * 400) > "duties.csv"
+    print "D" n ",P" depot "," days[1 + int(rand() * 7)] "," on "," on + 240 + int(rand() * 400) >> "duties.csv"
   }
 }'
 
-"$PROGRAM" plan --depots depots.csv --duties duties.csv --out roster.csv > summary
+plan 0
 
 awk -F, '
   function reject(why) { print why; failed = 1; exit 1 }
@@ -55,13 +51,15 @@ awk -F, '
 # The same week again, with partners that are shared, listed later, short or too small.
 awk -F, 'NR == 1 { print $0 ",borrows_from"; next }
   { n = NR - 2; print $0 "," (n % 5 == 4 ? "" : "p" (n + 30 + n % 2) % 200) }' depots.csv > partners.csv
-"$PROGRAM" plan --depots partners.csv --duties duties.csv --out partnered.csv > summary
-cmp roster.csv partnered.csv
+mv partners.csv depots.csv
+mv roster.csv first.csv
+plan 0
+cmp first.csv roster.csv
 
 awk -F, '
   function reject(why) { print why; failed = 1; exit 1 }
   FNR == 1 { next }
-  FILENAME == "partners.csv" { spare[$1] = $2; partner[$1] = toupper($4) }
+  FILENAME == "depots.csv" { spare[$1] = $2; partner[$1] = toupper($4) }
   FILENAME == "roster.csv" { spare[$1]-- }
   FILENAME == "summary" && / lends / {
     split($0, word, " ")
@@ -72,4 +70,4 @@ awk -F, '
     if (word[7] == "(partner)") marked++
   }
   END { if (!failed && marked == 0) reject("no partner lends") }
-' partners.csv roster.csv summary
+' depots.csv roster.csv summary

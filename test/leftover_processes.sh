@@ -1,20 +1,14 @@
 #!/bin/sh
 # Whatever a builder started has a second after it exits to end by itself.
-set -eu
+. "$(dirname "$0")/common.sh"
 
 # depots NAMES...: gives each one duty.
 depots() {
-  echo depot,crews,min_rest > depots.csv
-  echo duty,depot,day,sign_on,sign_off > duties.csv
+  start_files
   for depot; do
     echo "$depot,1,720" >> depots.csv
     echo "$depot,$depot,mon,360,840" >> duties.csv
   done
-}
-
-plan() {
-  "$PROGRAM" plan --depots depots.csv --duties duties.csv --out roster.csv --builder ./builder "$@" \
-    > summary
 }
 
 cat > builder <<'EOF'
@@ -25,7 +19,7 @@ EOF
 chmod +x builder
 
 depots Ashford Dover Hastings
-for _ in $(seq 40); do plan || { cat summary; exit 1; }; done
+for _ in $(seq 40); do plan 0 --builder ./builder; done
 
 # A depot's name says how its builder starts a helper, how long that lasts, and how the builder
 # exits. Only the helper of `answers` prints the link.
@@ -46,17 +40,12 @@ if [ "$kind" != answers ]; then echo "$link"; fi
 exit "$code"
 EOF
 
-expect_no_helpers() {
-  for helper in $(cat helpers); do
-    if kill -0 "$helper" 2> /dev/null; then echo "a helper outlived the run"; exit 1; fi
-  done
-  rm helpers
-}
-
 for kind in plain silent session answers heir; do
   depots "${kind}_0_0" "${kind}_0.3_0" "${kind}_0.3_7" "${kind}_2_0" "${kind}_120_0"
-  plan 2> err || test $? = 1
-  expect_no_helpers
+  plan 1 --builder ./builder
+  expect_ended helpers
+  rm helpers
+  test "$(cut -d, -f1 roster.csv | tr '\n' ' ')" = "depot ${kind}_0_0 ${kind}_0.3_0 "
   grep 'its builder' summary > failures
   diff - failures <<EOF
   ${kind}_0.3_7: its builder exited with code 7
@@ -67,16 +56,15 @@ done
 
 # That second doesn't stretch the time limit, at which a helper is killed with its builder.
 depots answers_0.9_0 session_0.9_0
-plan --time-limit 500ms 2> err || test $? = 1
+plan 1 --builder ./builder --time-limit 500ms
 test "$(grep -c 'ran past the time limit' summary)" = 2
 
 # A builder that leaves nothing running costs no wait. The machine may be busy, so one try will do.
 depots none_0_0
 for _ in $(seq 10); do
-  began=$(date +%s%3N)
-  plan
-  if [ $(($(date +%s%3N) - began)) -lt 900 ]; then exit 0; fi
+  began=$(milliseconds)
+  plan 0 --builder ./builder
+  if [ $(($(milliseconds) - began)) -lt 900 ]; then exit 0; fi
 done
 
-echo "every run waited"
-exit 1
+fail "every run waited"
