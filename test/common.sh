@@ -33,6 +33,9 @@ plan() {
   fi
 }
 
+# Checks the last run's links and loans, by rest and by every limit that's set.
+check_roster() { awk -f "$(dirname "$0")/check_roster.awk" depots.csv duties.csv roster.csv summary; }
+
 # expect_text FILE TEXT
 expect_text() { grep -qF -- "$2" "$1" || fail "expected '$2' in $1, but got: $(cat "$1")"; }
 

@@ -31,44 +31,6 @@ weeks() {
     }'
 }
 
-# Fails if a link breaks a limit.
-check_roster() {
-  awk -F, '
-    function reject(why) { print why; failed = 1; exit 1 }
-    FNR == 1 { if (FILENAME == "roster.csv") split($0, heading); next }
-    FILENAME == "depots.csv" { max_duties[$1] = $4; max_minutes[$1] = $5; max_run[$1] = $6 }
-    FILENAME == "duties.csv" { on[$1, $3] = $4; off[$1, $3] = $5; left++ }
-    FILENAME == "roster.csv" {
-      duties = minutes = 0
-      for (column = 3; column <= 9; column++) {
-        today = days[$1]++
-        if ($column == "") continue
-        duty = $column SUBSEP heading[column]
-        duties++
-        minutes += off[duty] - on[duty]
-        ends[$1, today] = off[duty]
-        left--
-      }
-
-      if (duties > max_duties[$1] || minutes > max_minutes[$1]) reject("row " $2 " of " $1 " is too full")
-    }
-    END {
-      if (failed) exit 1
-      if (left != 0) reject(left " duties are left out")
-      for (depot in days) {
-        run = clear = 0
-        for (at = 1; at <= 2 * days[depot]; at++) {
-          if (ends[depot, at % days[depot]] > 0) run++
-          else if (ends[depot, (at - 1) % days[depot]] <= 1440) { run = 0; clear++ }
-          if (run > max_run[depot]) reject("long run at " depot)
-        }
-
-        if (clear == 0) reject("no clear day at " depot)
-      }
-    }
-  ' depots.csv duties.csv roster.csv
-}
-
 # expect_above COUNT ROWS: at most COUNT depots are above their floor, and none by more than ROWS.
 expect_above() {
   awk -v count="$1" -v rows="$2" '
