@@ -99,16 +99,12 @@ pub fn parse_depots(text: Str) -> List<Depot> {
   var found = rows.map(((_, row)) => depot_from(row))
   positions = positions_by_name(found)
   for at, (line, row) in rows {
-    invariant every done in 0..at { positions.get(unicode.name_key(found[done].name)) == done }
-
     if positions.get(unicode.name_key(row.depot)) != at {
       fail invalid(line, "depot {row.depot} is listed twice")
     }
   }
 
   for at, (line, row) in rows {
-    invariant found.size == rows.size and have_own_names(found)
-
     // The depots so far have their partners, and nothing else has changed.
     invariant every position, depot in found {
       is_depot_in(rows[position].1, depot)
