@@ -1,7 +1,7 @@
 // The columns of the depots file and the duties file, and how they have to be written.
 import csv
 import unicode
-import ./csv_file { Layout, invalid }
+import ./csv_file { RowRules, invalid }
 import ./depots { Day, MaxDuties, MaxMinutes, MaxRun, Name, Rest, SignOff, SignOn }
 
 const limit_columns: List<Str> = ["max_duties", "max_minutes", "max_run"]
@@ -22,7 +22,7 @@ pub data DepotRow {
 
 DepotRow is csv.Csv
 
-pub DepotRow is Layout {
+pub DepotRow is RowRules {
   optional_columns = limit_columns + ["borrows_from"]
 
   fn check_headings(headings: [Text], line: Size) { check_limit_headings(headings, line) }
@@ -36,7 +36,7 @@ pub data DutyRow { duty: Name, depot: Name, day: Day, sign_on: SignOn, sign_off:
 
 DutyRow is csv.Csv
 
-pub DutyRow is Layout {
+pub DutyRow is RowRules {
   // This file has no limits, so a heading that begins with max is one to ignore.
   fn check_headings(_headings: [Text], _line: Size) {}
 

@@ -3,7 +3,7 @@ import csv
 import system
 
 // What a kind of row asks of its file, beyond a column for each field and a value in each cell.
-pub trait Layout {
+pub trait RowRules {
   // The columns that a file may lack.
   const optional_columns: [Str] = []
 
@@ -27,7 +27,7 @@ const leniency = csv.Leniency { trim_around_quotes: true }
 
 // Returns each row with its line number. The header is checked even if no rows follow it, or an
 // empty file would pass for one that lists nothing.
-pub fn parse_rows<Row: Layout + csv.Csv + Owned>(text: Str) -> List<(Size, Row)> {
+pub fn parse_rows<Row: RowRules + csv.Csv + Owned>(text: Str) -> List<(Size, Row)> {
   // There's a row for each line of the file as it was given, but for the header and blank lines.
   claim if succeeds {
     result.size == text.lines().count(line => not line.is_empty()) - 1
@@ -83,7 +83,7 @@ fn filled_lines(text: Str) -> List<Line> {
 }
 
 // Returns a reader for the lines that follow this header.
-fn reader_for<Row: Layout>(header: Line, columns: [Text]) -> csv.LineReader {
+fn reader_for<Row: RowRules>(header: Line, columns: [Text]) -> csv.LineReader {
   refuse_lone_cr(header)
   repaired = csv.repair(header.text, ',', leniency)
   var headings = csv.reader_with_blank_lines(repaired, ',')
@@ -105,7 +105,7 @@ fn reader_for<Row: Layout>(header: Line, columns: [Text]) -> csv.LineReader {
   reader
 }
 
-fn parse_row<Row: Layout + csv.Csv + Owned>(edit reader: csv.LineReader, line: Line) -> Row {
+fn parse_row<Row: RowRules + csv.Csv + Owned>(edit reader: csv.LineReader, line: Line) -> Row {
   refuse_lone_cr(line)
   match reader.add_line(line.text) {
     :row => {}
